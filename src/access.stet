@@ -1,0 +1,12 @@
+// Who is calling, and which rows they may reach.
+import json { Json }
+
+// Each role may do all that those above it may. The library saves a member's rank, so a rank can't
+// change its meaning.
+pub table Role | rank: Int {
+  crew         | 0
+  supervisor   | 1
+  admin        | 2
+}
+
+pub Role is Json
