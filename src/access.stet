@@ -10,3 +10,7 @@ pub table Role | rank: Int {
 }
 
 pub Role is Json
+
+pub fn role_of(rank: Int) -> Role {
+  Role.all.last_where(role => role.rank <= rank) else panic("the database has no rank below 0")
+}

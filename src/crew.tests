@@ -1,5 +1,5 @@
 import server/scenarios
-import ./main { try_login, with_server }
+import ./main { hire, hired, signed_in, try_login, with_server }
 
 with scenarios
 
@@ -8,5 +8,63 @@ test "the first admin signs in with the password from the settings" {
     expect try_login("admin", "a guess").status() == 401
     expect try_login("nobody", "admin's password").status() == 401
     expect not try_login("admin", "admin's password").text_at("token").is_empty()
+  })
+}
+
+test "only an admin adds members and lists them" {
+  with_server(() => {
+    sam = hired("sam", "supervisor")
+    body = `{"name":"eve","password":"eve's password","role":"admin"}`
+    expect scenarios.anonymous().post("/crew", body).status() == 401
+    expect sam.post("/crew", body).status() == 403 and sam.get("/crew").status() == 403
+
+    admin = signed_in("admin")
+    expect admin.post("/crew", body.replace("eve", "SAM")).status() == 409
+    crew = admin.get("/crew")
+    expect crew.int_at("members.size") == 2
+    expect crew.text_at("members.0.role") == "admin"
+    expect crew.text_at("members.1.name") == "sam"
+      and crew.text_at("members.1.role") == "supervisor"
+  })
+}
+
+test "a member who is disabled is signed out, and stays out until they're enabled" {
+  with_server(() => {
+    (id, admin) = (hire("ed", "crew"), signed_in("admin"))
+    ed = signed_in("ed")
+    expect admin.patch("/crew/{id}", `{"is_disabled":true}`).status() == 204
+    expect ed.post("/logout", "").status() == 401
+    expect try_login("ed", "ed's password").status() == 403
+
+    expect admin.patch("/crew/{id}", `{"is_disabled":false,"role":"supervisor"}`).status() == 204
+    expect try_login("ed", "ed's password").text_at("role") == "supervisor"
+    expect admin.patch("/crew/nobody", `{"role":"crew"}`).status() == 404
+  })
+}
+
+test "only the first admin can change another admin" {
+  with_server(() => {
+    (ann, bo_id) = (hired("ann", "admin"), hire("bo", "admin"))
+    expect ann.patch("/crew/{bo_id}", `{"role":"crew"}`).status() == 403
+    expect ann.put("/crew/{bo_id}/password", `{"password":"known to ann"}`).status() == 403
+    expect signed_in("admin").patch("/crew/{bo_id}", `{"role":"crew"}`).status() == 204
+  })
+}
+
+test "a new password or a logout ends the session" {
+  with_server(() => {
+    id = hire("ed", "crew")
+    ed = signed_in("ed")
+    expect ed.put("/password", `{"old_password":"a guess","password":"only ed knows"}`).status()
+      == 403
+    changed = ed.put("/password", `{"old_password":"ed's password","password":"only ed knows"}`)
+    expect ed.post("/logout", "").status() == 401
+    expect ed.with_login(changed).post("/logout", "").status() == 204
+    expect ed.with_login(changed).post("/logout", "").status() == 401
+
+    expect signed_in("admin").put("/crew/{id}/password", `{"password":"a fresh start"}`).status()
+      == 204
+    expect try_login("ed", "only ed knows").status() == 401
+    expect try_login("ed", "a fresh start").status() == 200
   })
 }

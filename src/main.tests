@@ -17,3 +17,14 @@ pub fn try_login(name: Str, password: Str) -> Reply {
 pub fn signed_in(name: Str) -> TestClient {
   as_user(name).with_login(try_login(name, "{name}'s password"))
 }
+
+// Has the admin add a member, and returns their id.
+pub fn hire(name: Str, role: Str) -> Text {
+  body = json.object().put("name", name).put("password", "{name}'s password").put("role", role)
+  signed_in("admin").post("/crew", body.finish()).text_at("id")
+}
+
+pub fn hired(name: Str, role: Str) -> TestClient {
+  _ = hire(name, role)
+  signed_in(name)
+}
