@@ -1,0 +1,45 @@
+// Scene labels such as 12 and 12A, in the script's order.
+
+pub type Number = Int where 0 <= it <= 999_999
+pub type Suffix = Text where it.size <= 8 and it.bytes.all(letter => letter is 'A'..='Z')
+
+// Labels are ordered by these fields, from first to last.
+pub data Label { number: Number, suffix: Suffix }
+Label is Ordered
+
+Label is Shown {
+  fn text(self) -> Text { "{@number}{@suffix}" }
+}
+
+pub Label is FromText {
+  misfit = "must be a scene label, such as 12 or 12A"
+  fn read(text: Str) -> Label? { parse(text) }
+}
+
+// Case and leading zeros don't count, so 012a is 12A.
+pub fn parse(text: Str) -> Label? {
+  digits = text.bytes.find_where(byte => not byte.is_digit()) else text.size
+  number = try Number.of(try text.bytes[..digits].parse_digits(10))
+  suffix = try Suffix.of(text[digits..].upper_ascii())
+  Label { number, suffix }
+}
+
+// What the database sorts and compares in the label's place, byte by byte.
+pub fn Label.sort_key(self) -> Text { "{@number.zero_pad(6)}{@suffix}" }
+
+pub proof fn sorts_by_number_then_suffix(a: Label, b: Label) {
+  claim if a.number != b.number { (a < b) == (a.number < b.number) }
+  claim if a.number == b.number { (a < b) == (a.suffix < b.suffix) }
+  claim if a.number == b.number and a.suffix.is_empty() and not b.suffix.is_empty() { a < b }
+}
+
+pub proof fn order_is_total(a: Label, b: Label, c: Label) {
+  claim a < b or a == b or b < a
+  claim if a < b { a != b and not (b < a) }
+  claim if a < b and b < c { a < c }
+}
+
+pub proof fn keys_sort_as_labels_do(a: Label, b: Label) {
+  claim (a.sort_key() < b.sort_key()) == (a < b)
+  claim (a.sort_key() == b.sort_key()) == (a == b)
+}
