@@ -17,5 +17,17 @@ pub Migrations is db.Schema {
     members_sql.create_table,
     session_sql.create_table,
     idempotency_sql.create_table,
+    db.step(
+      "create_take",
+      """
+        create table take (
+          id bigserial primary key,
+          scene text not null,
+          scene_key text collate "C" not null,
+          take_number bigint not null,
+          is_circled boolean not null,
+          unique (scene_key, take_number))
+        """,
+    ),
   ]
 }

@@ -13,9 +13,11 @@ import server/session_sql
 import ./access { Role }
 import ./crew
 import ./database
+import ./takes
 
 fn add_routes(edit router: http.Router<Text>) {
   crew.add_routes(edit router)
+  takes.add_routes(edit router)
   router.health("/healthz", () => true)
 }
 

@@ -28,3 +28,12 @@ pub fn hired(name: Str, role: Str) -> TestClient {
   _ = hire(name, role)
   signed_in(name)
 }
+
+pub fn put_take(client: TestClient, scene: Str, number: Int, is_circled: Bool) -> Reply {
+  client.put("/scenes/{scene}/takes/{number}", json.object().put("is_circled", is_circled).finish())
+}
+
+// Returns one field of each item in a list of the reply.
+pub fn column(reply: Reply, list: Str, field: Str) -> List<Text> {
+  List.filled_by(reply.int_at("{list}.size"), i => reply.text_at("{list}.{i}.{field}"))
+}

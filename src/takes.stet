@@ -1,0 +1,58 @@
+// The takes that were shot, and which of them are circled.
+import json { Json }
+import sql { Row }
+import server/db { Page, Tx }
+import server/http { SignedIn }
+import server/owned
+import server/row
+import server/row_ids { Id }
+import server/verbs { Verbs }
+import ./access { Supervisor, Takes }
+import ./scene { Label }
+
+pub fn add_routes(edit router: http.Router<Text>) {
+  router.read("GET /takes", list_takes)
+  router.change("PUT /scenes/:scene/takes/:number", put_take)
+}
+
+pub type TakeNumber = Int where 1 <= it <= 999_999
+
+// `scene_key` is only here for a page to be ordered by.
+data Take is Row, row_ids.Searchable {
+  id: Id<Takes>,
+  scene: Label,
+  scene_key: Text = "",
+  take_number: TakeNumber,
+  is_circled: Bool,
+}
+
+Take is Json {
+  take_number as "take"
+  skip scene_key
+}
+
+data Circling is Json { is_circled: Bool }
+
+// Adds the take, or else circles it or takes its circle away. Its notes stay as they are.
+fn put_take(
+  supervisor: Supervisor,
+  edit tx: Tx,
+  scene: Label,
+  number: TakeNumber,
+  circling: Circling,
+) -> Take {
+  row.required(tx.execute_one<Take>("""
+    insert into {access.takes_to_change(supervisor)} (scene, scene_key, take_number, is_circled)
+    values ({scene}, {scene.sort_key()}, {number}, {circling.is_circled})
+    on conflict (scene_key, take_number) do update set is_circled = excluded.is_circled
+    returning *
+    """))
+}
+
+data WhichTakes is http.Query { scene: Label? = none }
+
+fn list_takes(member: SignedIn<Text>, which: WhichTakes, paging: owned.Wanted<500>) -> Page<Take> {
+  var rows = access.all_takes(member)
+  if which.scene is some(scene) { rows = rows.where("scene_key = {scene.sort_key()}") }
+  db.page<Take>(rows, "scene_key, take_number", paging.page())
+}
