@@ -3,9 +3,11 @@
 import json { Json }
 import sql
 import server/http { SignedIn }
+import server/members_sql
 import server/row_ids
 import server/tables
 import server/verbs
+import ./note { Note }
 
 // ## Callers
 
@@ -43,3 +45,41 @@ pub Takes is row_ids.Table {
 pub fn all_takes(_: SignedIn<Text>) -> sql.Rows<Takes> { Takes.rows().read_only() }
 
 pub fn takes_to_change(_: Supervisor) -> sql.Writable<Takes, sql.Everyone> { Takes.rows() }
+
+pub type Notes {}
+
+Notes is tables.OfMember {
+  name = "note"
+  member_column = "author_id"
+}
+
+pub Notes is row_ids.Table {
+  Key = Int
+  fn column() -> row_ids.Column { Notes.whole().ids_in("id") }
+}
+
+// The library fills in the author of a note that's added to these.
+pub fn notes_to_add(supervisor: Supervisor) -> sql.Writable<Notes> {
+  Notes.writable(supervisor.caller.owner())
+}
+
+// Supervisors share one log, so each may delete what another wrote.
+pub fn notes_to_delete(_: Supervisor) -> sql.Writable<Notes, sql.Everyone> {
+  Notes.whole().shared()
+}
+
+// A note, with its take and the name of its author.
+pub data FullNote is sql.Row { note: Note, take_id: Int, scene_key: Text }
+
+pub fn all_notes(_: Supervisor) -> sql.Rows<FullNote> { full_notes() }
+
+fn full_notes() -> sql.Rows<FullNote> {
+  """
+    select note.id, take.scene, take.take_number, take.is_circled, note.kind, note.character,
+      note.item, note.value, note.first_line, note.last_line, author.name as author, note.take_id,
+      take.scene_key
+    from {Notes.whole().shared().read_only()}
+    join {Takes.rows()} on take.id = note.take_id
+    join {members_sql.member_names()} author on author.id = note.author_id
+    """
+}

@@ -29,5 +29,24 @@ pub Migrations is db.Schema {
           unique (scene_key, take_number))
         """,
     ),
+    db.step(
+      "create_note",
+      """
+        create table note (
+          id bigserial primary key,
+          take_id bigint not null references take,
+          author_id text not null references st_member,
+          kind text not null,
+          character text collate "C" not null,
+          item text collate "C",
+          value text collate "C" not null,
+          first_line bigint not null,
+          last_line bigint not null,
+          constraint lines_in_order check (first_line <= last_line),
+          constraint item_unless_eyeline check ((item is null) = (kind = 'eyeline')));
+        create index note_by_take on note (take_id, id);
+        create index note_by_item on note (item)
+        """,
+    ),
   ]
 }

@@ -13,11 +13,13 @@ import server/session_sql
 import ./access { Role }
 import ./crew
 import ./database
+import ./logging
 import ./takes
 
 fn add_routes(edit router: http.Router<Text>) {
   crew.add_routes(edit router)
   takes.add_routes(edit router)
+  logging.add_routes(edit router)
   router.health("/healthz", () => true)
 }
 

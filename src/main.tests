@@ -37,3 +37,13 @@ pub fn put_take(client: TestClient, scene: Str, number: Int, is_circled: Bool) -
 pub fn column(reply: Reply, list: Str, field: Str) -> List<Text> {
   List.filled_by(reply.int_at("{list}.size"), i => reply.text_at("{list}.{i}.{field}"))
 }
+
+// `what` is a kind, a character, an item unless it's an eyeline, and a value, as in
+// "prop anna glass left".
+pub fn log(client: TestClient, scene: Str, number: Int, what: Str, first: Int, last: Int) -> Reply {
+  words = what.words().list()
+  var body = json.object().put("kind", words[0]).put("character", words[1])
+  if words.size == 4 { body = body.put("item", words[2]) }
+  body = body.put("value", words[words.size - 1]).put("first_line", first).put("last_line", last)
+  client.post("/scenes/{scene}/takes/{number}/notes", body.finish())
+}

@@ -1,4 +1,5 @@
 // The takes that were shot, and which of them are circled.
+import error
 import json { Json }
 import sql { Row }
 import server/db { Page, Tx }
@@ -55,4 +56,12 @@ fn list_takes(member: SignedIn<Text>, which: WhichTakes, paging: owned.Wanted<50
   var rows = access.all_takes(member)
   if which.scene is some(scene) { rows = rows.where("scene_key = {scene.sort_key()}") }
   db.page<Take>(rows, "scene_key, take_number", paging.page())
+}
+
+// Fails with 404 if there's no such take.
+pub fn find_id(edit tx: Tx, member: SignedIn<Text>, scene: Label, number: TakeNumber) -> Int {
+  error.found(tx.one<Int>("""
+    select id from {access.all_takes(member)}
+    where scene_key = {scene.sort_key()} and take_number = {number}
+    """))
 }

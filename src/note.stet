@@ -1,0 +1,40 @@
+// A continuity note: one thing that one take shows, over a range of script lines.
+import json { Json }
+import sql { Row }
+import server/row_ids { Id }
+import ./access { Notes }
+import ./name { Name }
+import ./scene { Label }
+import ./takes { TakeNumber }
+
+pub type Line = Int where 1 <= it <= 999_999
+
+// | Kind    | `item`      | `value`                  |
+// | prop    | the prop    | the hand that holds it   |
+// | costume | the garment | its state                |
+// | eyeline | none        | where the character looks |
+pub type Kind = prop | costume | eyeline
+pub Kind is Json
+pub Kind is Row
+
+pub data Note is Row {
+  id: Id<Notes>,
+  scene: Label,
+  take_number: TakeNumber,
+  is_circled: Bool,
+  kind: Kind,
+  character: Name,
+  item: Name?,
+  value: Name,
+  first_line: Line,
+  last_line: Line,
+  author: Text,
+}
+
+pub Note is Json { take_number as "take" }
+
+pub fn Note.covers(self, line: Int) -> Bool {
+  claim result == (@first_line <= line and line <= @last_line)
+
+  @first_line <= line <= @last_line
+}
