@@ -73,6 +73,9 @@ pub data FullNote is sql.Row { note: Note, take_id: Int, scene_key: Text }
 
 pub fn all_notes(_: Supervisor) -> sql.Rows<FullNote> { full_notes() }
 
+// All that questions and searches can see.
+pub fn circled_notes(_: SignedIn<Text>) -> sql.Rows<FullNote> { full_notes().where("is_circled") }
+
 fn full_notes() -> sql.Rows<FullNote> {
   """
     select note.id, take.scene, take.take_number, take.is_circled, note.kind, note.character,

@@ -14,12 +14,14 @@ import ./access { Role }
 import ./crew
 import ./database
 import ./logging
+import ./questions
 import ./takes
 
 fn add_routes(edit router: http.Router<Text>) {
   crew.add_routes(edit router)
   takes.add_routes(edit router)
   logging.add_routes(edit router)
+  questions.add_routes(edit router)
   router.health("/healthz", () => true)
 }
 

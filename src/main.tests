@@ -47,3 +47,31 @@ pub fn log(client: TestClient, scene: Str, number: Int, what: Str, first: Int, l
   body = body.put("value", words[words.size - 1]).put("first_line", first).put("last_line", last)
   client.post("/scenes/{scene}/takes/{number}/notes", body.finish())
 }
+
+// Logs a small film, and returns its supervisor.
+pub fn shoot_film() -> TestClient {
+  sam = hired("sam", "supervisor")
+  for (scene, number) in [("12A", 1), ("12A", 2), ("12A", 4), ("2", 1), ("100", 1)] {
+    expect put_take(sam, scene, number, true).status() == 200
+  }
+
+  expect put_take(sam, "12A", 3, false).status() == 200
+  notes = [
+    ("12A", 4, "prop anna glass left", 40, 50),
+    ("12A", 1, "prop Anna Glass Left", 38, 45),
+    ("12A", 2, "prop anna glass right", 42, 44),
+    ("12A", 3, "prop anna glass both", 1, 99),
+    ("12A", 1, "costume anna jacket buttoned", 1, 60),
+    ("12A", 2, "costume anna jacket open", 55, 70),
+    ("12A", 3, "costume anna jacket buttoned", 1, 99),
+    ("100", 1, "costume ben jacket buttoned", 1, 5),
+    ("2", 1, "prop ben glass right", 42, 42),
+    ("2", 1, "eyeline ben door", 1, 50),
+  ]
+
+  for (scene, number, what, first, last) in notes {
+    expect log(sam, scene, number, what, first, last).status() == 201
+  }
+
+  sam
+}

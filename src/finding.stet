@@ -1,0 +1,186 @@
+// What the circled takes show at a line, and whether they disagree.
+part proofs/finding
+
+import json { Json }
+import ./name { Name }
+import ./note { Kind, Line, Note }
+import ./scene { Label }
+import ./takes { TakeNumber }
+
+// What has to match from take to take: a prop, one character's garment or one character's eyeline.
+// A prop has no `character`, since who holds it is one of the things that takes can disagree on.
+pub data Subject is Json { scene: Label, kind: Kind, character: Name?, item: Name? }
+
+pub data Value is Json { character: Name, value: Name, takes: List<TakeNumber> }
+
+// Every value that a subject has, on each of these lines.
+pub data Finding is Json {
+  subject: Subject,
+  first_line: Line,
+  last_line: Line,
+  takes_disagree: Bool,
+  values: List<Value>,
+}
+
+// Groups the notes of circled takes. They're sorted first, which orders subjects, values and takes.
+pub fn by_subject(notes: [Note]) -> Map<Subject, List<Note>> {
+  claim every subject, group in result { is_group(group, notes, subject) }
+  claim every note in notes {
+    if note.is_circled { result.has(subject_of(note)) }
+  }
+
+  var circled = notes.filter(note => note.is_circled)
+  circled.sort_by(
+    note => (
+      note.scene,
+      Int(note.kind),
+      note.item?.key else "",
+      note.character,
+      note.value,
+      note.take_number,
+    )
+  )
+  circled.group_by(note => subject_of(note))
+}
+
+pub fn subject_of(note: Note) -> Subject {
+  character = if note.kind is :prop { none } else { some(note.character) }
+  Subject { scene: note.scene, kind: note.kind, character, item: note.item }
+}
+
+// `group` is the subject's notes, from `by_subject`.
+pub fn find(subject: Subject, group: [Note], line: Line) -> Finding {
+  proved require every note in group { note.is_circled and is_about(note, subject) }
+  claim result.subject == subject and result.first_line == line and result.last_line == line
+  claim is_exact(result, group, line)
+
+  var values = List<Value>()
+  for at, note in group {
+    invariant are_shown(values, group, subject, line) and are_distinct(values)
+    invariant are_listed(group[..at], values, subject, line)
+
+    if note.covers(line) { add(edit values, note) }
+  }
+
+  proof verdict(values, group, subject, line)
+  Finding {
+    subject,
+    first_line: line,
+    last_line: line,
+    takes_disagree: lacks_a_take(values),
+    values,
+  }
+}
+
+// Sorted notes with one value are next to each other, so this looks from the end.
+fn add(edit values: List<Value>, note: Note) {
+  claim is_listed(note, values)
+  claim every other: Note {
+    if is_listed(other, old values) { is_listed(other, values) }
+  }
+
+  match values.find_last_where(it => it.character == note.character and it.value == note.value) {
+    some(at) => values[at].takes.push_unique(note.take_number)
+    none =>
+      values.push(Value { character: note.character, value: note.value, takes: [note.take_number] })
+  }
+}
+
+fn lacks_a_take(values: [Value]) -> Bool {
+  claim result == differ(values)
+
+  first = values.first() else return false
+  values.any(
+    other => other.takes.any(number => not first.takes.has(number))
+      or first.takes.any(number => not other.takes.has(number))
+  )
+}
+
+// ## The rules, in the spec's terms
+
+pub spec fn is_about(note: Note, subject: Subject) -> Bool {
+  note.scene == subject.scene
+    and note.kind == subject.kind
+    and note.item == subject.item
+    and if note.kind is :prop {
+      subject.character is none
+    } else {
+      subject.character == note.character
+    }
+}
+
+pub spec fn counts(note: Note, subject: Subject, line: Int) -> Bool {
+  note.is_circled and is_about(note, subject) and note.first_line <= line <= note.last_line
+}
+
+// Whether the take is circled, and has this value for the subject at the line.
+pub spec fn shows(
+  notes: [Note],
+  subject: Subject,
+  line: Int,
+  number: Int,
+  character: Name,
+  value: Name,
+) -> Bool {
+  any note in notes {
+    counts(note, subject, line)
+      and note.take_number == number
+      and note.character == character
+      and note.value == value
+  }
+}
+
+// One take has a value that another lacks, though both have a note on the subject at the line.
+pub spec fn disagree(notes: [Note], subject: Subject, line: Int) -> Bool {
+  any one in notes {
+    any other in notes {
+      counts(one, subject, line)
+        and counts(other, subject, line)
+        and not shows(notes, subject, line, other.take_number, one.character, one.value)
+    }
+  }
+}
+
+pub spec fn is_listed(note: Note, values: [Value]) -> Bool {
+  any it in values {
+    it.character == note.character and it.value == note.value and it.takes.has(note.take_number)
+  }
+}
+
+pub spec fn is_group(group: [Note], notes: [Note], subject: Subject) -> Bool {
+  (every note in group {
+    note.is_circled and is_about(note, subject) and notes.has(note)
+  })
+    and every note in notes {
+      if note.is_circled and is_about(note, subject) { group.has(note) }
+    }
+}
+
+pub spec fn are_shown(values: [Value], notes: [Note], subject: Subject, line: Int) -> Bool {
+  every it in values {
+    not it.takes.is_empty()
+      and every number in it.takes { shows(notes, subject, line, number, it.character, it.value) }
+  }
+}
+
+pub spec fn are_listed(notes: [Note], values: [Value], subject: Subject, line: Int) -> Bool {
+  every note in notes {
+    if counts(note, subject, line) { is_listed(note, values) }
+  }
+}
+
+pub spec fn are_distinct(values: [Value]) -> Bool {
+  every i in 0..values.size {
+    every j in 0..i {
+      values[i].character != values[j].character or values[i].value != values[j].value
+    }
+  }
+}
+
+// Nothing is made up, left out or split in two, and the verdict is right.
+pub spec fn is_exact(found: Finding, notes: [Note], line: Int) -> Bool {
+  are_shown(found.values, notes, found.subject, line)
+    and are_listed(notes, found.values, found.subject, line)
+    and are_distinct(found.values)
+    and found.takes_disagree == disagree(notes, found.subject, line)
+}

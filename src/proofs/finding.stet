@@ -1,0 +1,58 @@
+// Lemmas for the claims in finding.stet.
+part of finding
+
+spec fn differ(values: [Value]) -> Bool {
+  any one in values {
+    any other in values {
+      any number in other.takes { not one.takes.has(number) }
+    }
+  }
+}
+
+// Takes disagree exactly when their values don't all have the same takes.
+proof fn verdict(values: [Value], notes: [Note], subject: Subject, line: Int) {
+  require are_shown(values, notes, subject, line), are_listed(notes, values, subject, line)
+  require are_distinct(values)
+  claim differ(values) == disagree(notes, subject, line)
+
+  prove every one in values {
+    every number: Int {
+      if shows(notes, subject, line, number, one.character, one.value) {
+        one.takes.any(it => it == number)
+      }
+    }
+  }
+
+  prove if disagree(notes, subject, line) { differ(values) }
+  prove if differ(values) { disagree(notes, subject, line) }
+}
+
+// A finding stays exact if the notes that count for it stay the same.
+pub proof fn carries_over(
+  found: Finding,
+  from_notes: [Note],
+  from_line: Int,
+  notes: [Note],
+  line: Int,
+) {
+  require is_exact(found, from_notes, from_line)
+  require every note in from_notes {
+    if counts(note, found.subject, from_line) {
+      notes.has(note) and counts(note, found.subject, line)
+    }
+  }
+
+  require every note in notes {
+    if counts(note, found.subject, line) {
+      from_notes.has(note) and counts(note, found.subject, from_line)
+    }
+  }
+
+  claim is_exact(found, notes, line)
+
+  prove are_shown(found.values, notes, found.subject, line)
+  prove are_listed(notes, found.values, found.subject, line)
+
+  verdict(found.values, from_notes, found.subject, from_line)
+  verdict(found.values, notes, found.subject, line)
+}

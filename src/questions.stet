@@ -1,0 +1,42 @@
+// The questions that any of the crew may ask.
+import json { Json }
+import server/db
+import server/http { Request, SignedIn }
+import server/verbs { Verbs }
+import ./access
+import ./answer { Topic }
+import ./finding { Finding }
+import ./name { Name }
+import ./note { Kind, Line, Note }
+import ./scene { Label }
+
+pub fn add_routes(edit router: http.Router<Text>) {
+  router.write("POST /questions/line", ask_about_line)
+}
+
+// Reads the circled notes in one statement, so an answer never mixes two moments. It only narrows
+// them by parts of a subject, which leaves each subject with all of its notes or none.
+fn read_notes(member: SignedIn<Text>, scene: Label?, topic: Topic) -> List<Note> {
+  var rows = access.circled_notes(member)
+  if scene is some(label) { rows = rows.where("scene_key = {label.sort_key()}") }
+  if topic.kind is some(kind) { rows = rows.where("kind = {kind}") }
+  if topic.item is some(item) { rows = rows.where("item = {item}") }
+  db.all<Note>("select * from {rows} found")
+}
+
+data LineQuestion is Json {
+  scene: Label,
+  line: Line,
+  kind: Kind? = none,
+  character: Name? = none,
+  item: Name? = none,
+}
+
+data LineAnswer is Json { findings: List<Finding> }
+
+// Which hand held the glass at line 42 of scene 12A?
+fn ask_about_line(member: SignedIn<Text>, request: Request, asked: LineQuestion) -> LineAnswer {
+  topic = Topic { kind: asked.kind, character: asked.character, item: asked.item }
+  notes = read_notes(member, asked.scene, topic)
+  LineAnswer { findings: request.compute(() => answer.at_line(notes, topic, asked.line)) }
+}

@@ -1,0 +1,91 @@
+import server/scenarios { TestClient }
+import ./main { column, hired, log, put_take, shoot_film, with_server }
+
+with scenarios
+
+// Puts a finding in a line, as in "12A glass 42-42 DISAGREE: anna left [1, 4], anna right [2]".
+fn in_brief(found: Finding) -> Text {
+  about = "{found.subject.scene} {found.subject.item?.key else "eyeline"}"
+  values = found.values.map(it => "{it.character} {it.value} {it.takes}").join(", ")
+  verdict = if found.takes_disagree { " DISAGREE" } else { "" }
+  "{about} {found.first_line}-{found.last_line}{verdict}: {values}"
+}
+
+fn findings(client: TestClient, path: Str, question: Str, list: Str) -> List<Text> {
+  reply = client.post(path, question)
+  json.decode<List<Finding>>(reply.json_at(list)).map(found => in_brief(found))
+}
+
+fn glass_at(client: TestClient, line: Int) -> List<Text> {
+  question = json.object().put("scene", "12A").put("line", line).put("item", "glass").finish()
+  findings(client, "/questions/line", question, "findings")
+}
+
+test "which hand held the glass at line 42 of scene 12A" {
+  with_server(() => {
+    _ = shoot_film()
+    question = `{"scene":"12a","line":42,"item":"GLASS"}`
+    expect scenarios.anonymous().post("/questions/line", question).status() == 401
+    expect hired("ed", "crew").post("/questions/line", question).json_at("findings")
+      == `[{"subject":{"scene":"12A","kind":"prop","item":"glass"},"first_line":42,"last_line":42,`
+        + `"takes_disagree":true,"values":[{"character":"anna","value":"left","takes":[1,4]},`
+        + `{"character":"anna","value":"right","takes":[2]}]}]`
+  })
+}
+
+test "a note covers its first and last lines, and no others" {
+  with_server(() => {
+    sam = shoot_film()
+    expect glass_at(sam, 37) == [] and glass_at(sam, 51) == []
+    expect glass_at(sam, 38) == ["12A glass 38-38: anna left [1]"]
+    expect glass_at(sam, 45) == ["12A glass 45-45: anna left [1, 4]"]
+    expect glass_at(sam, 50) == ["12A glass 50-50: anna left [4]"]
+  })
+}
+
+test "an answer follows the circles as they change" {
+  with_server(() => {
+    sam = shoot_film()
+    _ = put_take(sam, "12A", 2, false)
+    expect glass_at(sam, 42) == ["12A glass 42-42: anna left [1, 4]"]
+    _ = put_take(sam, "12A", 3, true)
+    expect glass_at(sam, 42) == ["12A glass 42-42 DISAGREE: anna both [3], anna left [1, 4]"]
+  })
+}
+
+test "asking about one character doesn't hide that another holds the prop" {
+  with_server(() => {
+    sam = shoot_film()
+    _ = log(sam, "12A", 2, "prop ben glass left", 50, 50)
+    question = `{"scene":"12A","line":50,"character":"anna"}`
+    expect findings(sam, "/questions/line", question, "findings") == [
+      "12A glass 50-50 DISAGREE: anna left [4], ben left [2]",
+      "12A jacket 50-50: anna buttoned [1]",
+    ]
+    expect findings(sam, "/questions/line", question.replace("anna", "cy"), "findings") == []
+  })
+}
+
+test "takes agree if the glass changes hands on the same line in each" {
+  with_server(() => {
+    sam = shoot_film()
+    _ = log(sam, "12A", 1, "prop anna glass right", 45, 47)
+    expect glass_at(sam, 45) == ["12A glass 45-45 DISAGREE: anna left [1, 4], anna right [1]"]
+    _ = log(sam, "12A", 4, "prop anna glass right", 45, 45)
+    expect glass_at(sam, 45) == ["12A glass 45-45: anna left [1, 4], anna right [1, 4]"]
+  })
+}
+
+test "a question that can't be read is refused" {
+  with_server(() => {
+    ed = hired("ed", "crew")
+    for question in [
+      `{"scene":"12A"}`,
+      `{"scene":"A","line":1}`,
+      `{"scene":"1","line":0}`,
+      `{"scene":"1","line":1,"itme":"glass"}`,
+    ] {
+      expect ed.post("/questions/line", question).status() == 400
+    }
+  })
+}
