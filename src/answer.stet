@@ -1,5 +1,7 @@
 // The answer to each kind of question. These may be given any notes, circled or not, in any order.
-import ./finding { Finding, is_about, is_exact }
+import ./finding {
+  Finding, disagree, is_about, is_exact, is_real_disagreement, is_reported, subject_of,
+}
 import ./name { Name }
 import ./note { Kind, Line, Note }
 
@@ -41,7 +43,7 @@ pub fn at_line(notes: [Note], topic: Topic, line: Line) -> List<Finding> {
 
     invariant every note in notes {
       if note.is_circled and is_on(note, topic) and note.first_line <= line <= note.last_line {
-        _rest.has(finding.subject_of(note)) or any done in findings { is_about(note, done.subject) }
+        _rest.has(subject_of(note)) or any done in findings { is_about(note, done.subject) }
       }
     }
 
@@ -55,4 +57,47 @@ pub fn at_line(notes: [Note], topic: Topic, line: Line) -> List<Finding> {
   }
 
   findings
+}
+
+// Returns every stretch of lines on which takes disagree, if a note on the topic is part of it.
+pub fn disagreements(notes: [Note], topic: Topic) -> List<Finding> {
+  claim every found in result { is_real_disagreement(found, notes) }
+  claim every note in notes { is_warned_of(note, result, notes, topic) }
+
+  var findings = List<Finding>()
+  groups = finding.by_subject(notes)
+  for subject, group in groups {
+    invariant every done in findings { is_real_disagreement(done, notes) }
+    invariant every note in notes {
+      _rest.has(subject_of(note)) or is_warned_of(note, findings, notes, topic)
+    }
+
+    stretches = finding.disagreements(subject, group)
+    proof finding.group_stands_for_all(stretches, group, notes, subject)
+    picked = stretches.filter(found => topic.picks(found))
+    prove every note in notes {
+      if subject_of(note) == subject { is_warned_of(note, picked, notes, topic) }
+    } by {
+      prove every found in stretches {
+        every line in found.first_line..=found.last_line {
+          if finding.counts(note, subject, line) and is_on(note, topic) { topic.picks(found) }
+        }
+      } by {
+        prove is_exact(found, notes, line)
+      }
+    }
+
+    findings.append(picked)
+  }
+
+  findings
+}
+
+// If the note counts, each of its lines on which takes disagree is in one of the findings.
+pub spec fn is_warned_of(note: Note, findings: [Finding], notes: [Note], topic: Topic) -> Bool {
+  every line in note.first_line..=note.last_line {
+    if note.is_circled and is_on(note, topic) and disagree(notes, subject_of(note), line) {
+      is_reported(findings, subject_of(note), line)
+    }
+  }
 }

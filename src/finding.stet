@@ -3,7 +3,7 @@ part proofs/finding
 
 import json { Json }
 import ./name { Name }
-import ./note { Kind, Line, Note }
+import ./note { Kind, Line, Note, max_line }
 import ./scene { Label }
 import ./takes { TakeNumber }
 
@@ -96,6 +96,73 @@ fn lacks_a_take(values: [Value]) -> Bool {
   )
 }
 
+// Returns each stretch of lines on which takes disagree about the subject, in order. A stretch ends
+// where a value or one of its takes changes.
+pub fn disagreements(subject: Subject, group: [Note]) -> List<Finding> {
+  proved require every note in group { note.is_circled and is_about(note, subject) }
+  claim every found in result {
+    found.subject == subject and is_real_disagreement(found, group)
+  }
+
+  claim every line: Line {
+    if disagree(group, subject, line) { is_reported(result, subject, line) }
+  }
+
+  var findings = List<Finding>(), line: Int = 1
+  while line <= max_line {
+    invariant line >= 1
+    invariant every done in findings {
+      done.subject == subject and is_real_disagreement(done, group)
+    }
+
+    invariant every past in 1..line {
+      if disagree(group, subject, past) { is_reported(findings, subject, past) }
+    }
+
+    found = Finding { ..find(subject, group, line), last_line: last_line_like(line, group) }
+    prove every later in line..=found.last_line { is_exact(found, group, later) } by {
+      carries_over(found, group, line, group, later)
+    }
+
+    line = found.last_line + 1
+    if found.takes_disagree { join_or_push(edit findings, found) }
+  }
+
+  findings
+}
+
+// Returns the last line before a note begins or ends.
+fn last_line_like(line: Line, group: [Note]) -> Line {
+  claim result >= line
+  claim every note in group {
+    (line < note.first_line and result < note.first_line)
+      or (note.first_line <= line and result <= note.last_line)
+      or note.last_line < line
+  }
+
+  var last: Line = max_line
+  for note in group {
+    if line < note.first_line {
+      last = min(last, note.first_line - 1)
+    } else if line <= note.last_line {
+      last = min(last, note.last_line)
+    }
+  }
+
+  last
+}
+
+// One note may carry on where another with the same value left off, which changes nothing.
+fn join_or_push(edit findings: List<Finding>, take found: Finding) {
+  if edit findings.last() is some(previous)
+      and previous.last_line + 1 == found.first_line
+      and previous.values == found.values {
+    previous.last_line = found.last_line
+  } else {
+    findings.push(found)
+  }
+}
+
 // ## The rules, in the spec's terms
 
 pub spec fn is_about(note: Note, subject: Subject) -> Bool {
@@ -183,4 +250,16 @@ pub spec fn is_exact(found: Finding, notes: [Note], line: Int) -> Bool {
     and are_listed(notes, found.values, found.subject, line)
     and are_distinct(found.values)
     and found.takes_disagree == disagree(notes, found.subject, line)
+}
+
+pub spec fn is_real_disagreement(found: Finding, notes: [Note]) -> Bool {
+  found.takes_disagree
+    and found.first_line <= found.last_line
+    and every line in found.first_line..=found.last_line { is_exact(found, notes, line) }
+}
+
+pub spec fn is_reported(findings: [Finding], subject: Subject, line: Int) -> Bool {
+  any found in findings {
+    found.subject == subject and found.first_line <= line <= found.last_line
+  }
 }

@@ -7,7 +7,8 @@ import ./name { Name }
 import ./scene { Label }
 import ./takes { TakeNumber }
 
-pub type Line = Int where 1 <= it <= 999_999
+pub const max_line = 999_999
+pub type Line = Int where 1 <= it <= max_line
 
 // | Kind    | `item`      | `value`                  |
 // | prop    | the prop    | the hand that holds it   |

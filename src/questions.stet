@@ -12,6 +12,7 @@ import ./scene { Label }
 
 pub fn add_routes(edit router: http.Router<Text>) {
   router.write("POST /questions/line", ask_about_line)
+  router.write("POST /questions/disagreements", ask_for_disagreements)
 }
 
 // Reads the circled notes in one statement, so an answer never mixes two moments. It only narrows
@@ -39,4 +40,24 @@ fn ask_about_line(member: SignedIn<Text>, request: Request, asked: LineQuestion)
   topic = Topic { kind: asked.kind, character: asked.character, item: asked.item }
   notes = read_notes(member, asked.scene, topic)
   LineAnswer { findings: request.compute(() => answer.at_line(notes, topic, asked.line)) }
+}
+
+data DisagreementsQuestion is Json {
+  scene: Label? = none,
+  kind: Kind? = none,
+  character: Name? = none,
+  item: Name? = none,
+}
+
+data DisagreementsAnswer is Json { disagreements: List<Finding> }
+
+// Which cuts will jump?
+fn ask_for_disagreements(
+  member: SignedIn<Text>,
+  request: Request,
+  asked: DisagreementsQuestion,
+) -> DisagreementsAnswer {
+  topic = Topic { kind: asked.kind, character: asked.character, item: asked.item }
+  notes = read_notes(member, asked.scene, topic)
+  DisagreementsAnswer { disagreements: request.compute(() => answer.disagreements(notes, topic)) }
 }

@@ -89,3 +89,42 @@ test "a question that can't be read is refused" {
     }
   })
 }
+
+fn jumps(client: TestClient, question: Str) -> List<Text> {
+  findings(client, "/questions/disagreements", question, "disagreements")
+}
+
+test "every stretch on which circled takes disagree is reported, in script order" {
+  with_server(() => {
+    sam = shoot_film()
+    for scene in ["2", "100"] { _ = put_take(sam, scene, 2, true) }
+    _ = log(sam, "100", 2, "costume ben jacket torn", 5, 999_999)
+    _ = log(sam, "2", 2, "eyeline ben window", 1, 1)
+    _ = log(sam, "2", 2, "eyeline anna window", 1, 50)
+    all: List<Text> = [
+      "2 eyeline 1-1 DISAGREE: ben door [1], ben window [2]",
+      "12A glass 42-44 DISAGREE: anna left [1, 4], anna right [2]",
+      "12A jacket 55-60 DISAGREE: anna buttoned [1], anna open [2]",
+      "100 jacket 5-5 DISAGREE: ben buttoned [1], ben torn [2]",
+    ]
+
+    expect jumps(sam, `{}`) == all
+    expect jumps(sam, `{"scene":"12A"}`) == all[1..3]
+    expect jumps(sam, `{"item":"jacket"}`) == all[2..]
+    expect jumps(sam, `{"kind":"costume","character":"ben"}`) == all[3..]
+    expect jumps(sam, `{"scene":"12"}`) == []
+  })
+}
+
+test "a stretch ends where its takes change, and not just where a note does" {
+  with_server(() => {
+    sam = shoot_film()
+    _ = log(sam, "12A", 2, "prop anna glass right", 45, 47)
+    _ = log(sam, "12A", 2, "prop anna glass right", 49, 60)
+    expect jumps(sam, `{"item":"glass"}`) == [
+      "12A glass 42-45 DISAGREE: anna left [1, 4], anna right [2]",
+      "12A glass 46-47 DISAGREE: anna left [4], anna right [2]",
+      "12A glass 49-50 DISAGREE: anna left [4], anna right [2]",
+    ]
+  })
+}

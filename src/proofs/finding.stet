@@ -56,3 +56,27 @@ pub proof fn carries_over(
   verdict(found.values, from_notes, found.subject, from_line)
   verdict(found.values, notes, found.subject, line)
 }
+
+// What's true of a subject's group is true of all the notes.
+pub proof fn group_stands_for_all(
+  findings: [Finding],
+  group: [Note],
+  notes: [Note],
+  subject: Subject,
+) {
+  require is_group(group, notes, subject)
+  require every found in findings {
+    found.subject == subject and is_real_disagreement(found, group)
+  }
+
+  claim every found in findings { is_real_disagreement(found, notes) }
+  claim every line: Line {
+    if disagree(notes, subject, line) { disagree(group, subject, line) }
+  }
+
+  prove every found in findings {
+    every line in found.first_line..=found.last_line { is_exact(found, notes, line) }
+  } by {
+    carries_over(found, group, line, notes, line)
+  }
+}
