@@ -1,9 +1,12 @@
 // The answer to each kind of question. These may be given any notes, circled or not, in any order.
+import json { Json }
 import ./finding {
   Finding, disagree, is_about, is_exact, is_real_disagreement, is_reported, subject_of,
 }
 import ./name { Name }
 import ./note { Kind, Line, Note }
+import ./scene { Label }
+import ./takes { TakeNumber }
 
 // What a question is about. A part that's none matches anything.
 pub data Topic { kind: Kind? = none, character: Name? = none, item: Name? = none }
@@ -14,12 +17,18 @@ pub spec fn is_on(note: Note, topic: Topic) -> Bool {
     and (topic.item is none or topic.item == note.item)
 }
 
+fn allows<T: Equal>(wanted: T?, actual: T?) -> Bool { wanted is none or wanted == actual }
+
+fn Topic.matches(self, note: Note) -> Bool {
+  allows(@kind, note.kind) and allows(@character, note.character) and allows(@item, note.item)
+}
+
 // A topic picks whole findings, and never some of their values. So asking about Anna's glass still
 // shows the take in which Ben holds it.
 fn Topic.picks(self, found: Finding) -> Bool {
-  (@kind is none or @kind == found.subject.kind)
-    and (@item is none or @item == found.subject.item)
-    and found.values.any(value => @character is none or @character == value.character)
+  allows(@kind, found.subject.kind)
+    and allows(@item, found.subject.item)
+    and found.values.any(value => allows(@character, value.character))
 }
 
 // Returns a finding for each subject that has a note on the topic at this line.
@@ -100,4 +109,57 @@ pub spec fn is_warned_of(note: Note, findings: [Finding], notes: [Note], topic: 
       is_reported(findings, subject_of(note), line)
     }
   }
+}
+
+// A take, with those of its notes that support an answer.
+pub data Support { scene: Label, take_number: TakeNumber, notes: List<Note> }
+pub Support is Json { take_number as "take" }
+
+// Returns each circled take that has a note on the topic, with `value` if that's given.
+pub fn takes_showing(notes: [Note], topic: Topic, value: Name?) -> List<Support> {
+  claim every support in result {
+    not support.notes.is_empty() and every note in support.notes {
+      notes.has(note)
+        and supports(note, topic, value)
+        and note.scene == support.scene
+        and note.take_number == support.take_number
+    }
+  }
+
+  claim every note in notes {
+    if supports(note, topic, value) {
+      any support in result { support.notes.has(note) }
+    }
+  }
+
+  found = supporting_notes(notes, topic, value)
+  groups = found.group_by(note => (note.scene, note.take_number))
+  prove every key, group in groups {
+    every note in group {
+      found.has(note) and note.scene == key.0 and note.take_number == key.1
+    }
+  }
+
+  prove every note in found {
+    any entry in groups.entry_list() { entry.value.has(note) }
+  }
+
+  groups.entry_list()
+    .map(entry => Support { scene: entry.key.0, take_number: entry.key.1, notes: entry.value })
+}
+
+fn supporting_notes(notes: [Note], topic: Topic, value: Name?) -> List<Note> {
+  claim every note in result { notes.has(note) and supports(note, topic, value) }
+  claim every note in notes {
+    if supports(note, topic, value) { result.has(note) }
+  }
+
+  var found =
+    notes.filter(note => note.is_circled and topic.matches(note) and allows(value, note.value))
+  found.sort_by(note => (note.scene, note.take_number, note.first_line, note.id.value))
+  found
+}
+
+pub spec fn supports(note: Note, topic: Topic, value: Name?) -> Bool {
+  note.is_circled and is_on(note, topic) and (value is none or value == note.value)
 }

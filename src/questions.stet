@@ -4,7 +4,7 @@ import server/db
 import server/http { Request, SignedIn }
 import server/verbs { Verbs }
 import ./access
-import ./answer { Topic }
+import ./answer { Support, Topic }
 import ./finding { Finding }
 import ./name { Name }
 import ./note { Kind, Line, Note }
@@ -13,6 +13,7 @@ import ./scene { Label }
 pub fn add_routes(edit router: http.Router<Text>) {
   router.write("POST /questions/line", ask_about_line)
   router.write("POST /questions/disagreements", ask_for_disagreements)
+  router.write("POST /questions/takes", ask_which_takes)
 }
 
 // Reads the circled notes in one statement, so an answer never mixes two moments. It only narrows
@@ -60,4 +61,24 @@ fn ask_for_disagreements(
   topic = Topic { kind: asked.kind, character: asked.character, item: asked.item }
   notes = read_notes(member, asked.scene, topic)
   DisagreementsAnswer { disagreements: request.compute(() => answer.disagreements(notes, topic)) }
+}
+
+data TakesQuestion is Json {
+  scene: Label? = none,
+  kind: Kind? = none,
+  character: Name? = none,
+  item: Name? = none,
+  value: Name? = none,
+}
+
+data TakesAnswer is Json { takes: List<Support>, disagreements: List<Finding> }
+
+// Which takes show the jacket buttoned? The disagreements are all of those about the jacket.
+fn ask_which_takes(member: SignedIn<Text>, request: Request, asked: TakesQuestion) -> TakesAnswer {
+  topic = Topic { kind: asked.kind, character: asked.character, item: asked.item }
+  notes = read_notes(member, asked.scene, topic)
+  request.compute(() => TakesAnswer {
+    takes: answer.takes_showing(notes, topic, asked.value),
+    disagreements: answer.disagreements(notes, topic),
+  })
 }

@@ -128,3 +128,24 @@ test "a stretch ends where its takes change, and not just where a note does" {
     ]
   })
 }
+
+test "which takes show the jacket buttoned" {
+  with_server(() => {
+    sam = shoot_film()
+    _ = log(sam, "12A", 1, "costume anna jacket buttoned", 80, 90)
+    (ed, question) = (hired("ed", "crew"), `{"item":"jacket","value":"Buttoned"}`)
+    reply = ed.post("/questions/takes", question)
+    expect column(reply, "takes", "scene") == ["12A", "100"]
+    expect column(reply, "takes", "take") == ["1", "1"]
+    expect column(reply, "takes.0.notes", "first_line") == ["1", "80"]
+    expect reply.text_at("takes.0.notes.0.author") == "sam"
+    expect findings(ed, "/questions/takes", question, "disagreements")
+      == ["12A jacket 55-60 DISAGREE: anna buttoned [1], anna open [2]"]
+
+    expect column(ed.post("/questions/takes", `{"character":"ben"}`), "takes", "scene")
+      == ["2", "100"]
+    expect column(ed.post("/questions/takes", `{"scene":"12A","kind":"prop"}`), "takes", "take")
+      == ["1", "2", "4"]
+    expect ed.post("/questions/takes", `{"value":"both"}`).int_at("takes.size") == 0
+  })
+}
