@@ -68,8 +68,8 @@ pub fn notes_to_delete(_: Supervisor) -> sql.Writable<Notes, sql.Everyone> {
   Notes.whole().shared()
 }
 
-// A note, with its take and the name of its author.
-pub data FullNote is sql.Row { note: Note, take_id: Int, scene_key: Text }
+// A note, with the other columns that it can be found and sorted by.
+pub data FullNote is sql.Row { note: Note, take_id: Int, scene_key: Text, prop: Text? }
 
 pub fn all_notes(_: Supervisor) -> sql.Rows<FullNote> { full_notes() }
 
@@ -80,7 +80,7 @@ fn full_notes() -> sql.Rows<FullNote> {
   """
     select note.id, take.scene, take.take_number, take.is_circled, note.kind, note.character,
       note.item, note.value, note.first_line, note.last_line, author.name as author, note.take_id,
-      take.scene_key
+      take.scene_key, case when note.kind = 'prop' then note.item end as prop
     from {Notes.whole().shared().read_only()}
     join {Takes.rows()} on take.id = note.take_id
     join {members_sql.member_names()} author on author.id = note.author_id

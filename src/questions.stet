@@ -9,11 +9,13 @@ import ./finding { Finding }
 import ./name { Name }
 import ./note { Kind, Line, Note }
 import ./scene { Label }
+import ./search
 
 pub fn add_routes(edit router: http.Router<Text>) {
   router.write("POST /questions/line", ask_about_line)
   router.write("POST /questions/disagreements", ask_for_disagreements)
   router.write("POST /questions/takes", ask_which_takes)
+  router.write("POST /search", search_notes)
 }
 
 // Reads the circled notes in one statement, so an answer never mixes two moments. It only narrows
@@ -81,4 +83,18 @@ fn ask_which_takes(member: SignedIn<Text>, request: Request, asked: TakesQuestio
     takes: answer.takes_showing(notes, topic, asked.value),
     disagreements: answer.disagreements(notes, topic),
   })
+}
+
+type PageSize = Int where 1 <= it <= 500
+
+data Search is Json {
+  filter: Text = "",
+  sort: Text = "",
+  after: Text? = none,
+  limit: PageSize = 100,
+}
+
+fn search_notes(member: SignedIn<Text>, asked: Search) -> db.Page<Note> {
+  query = search.query(access.circled_notes(member), asked.filter, asked.sort)
+  query.page<Note>(db.PageRequest { after: asked.after, limit: asked.limit })
 }

@@ -1,0 +1,83 @@
+// Turns a member's typed conditions and sort order into a query on the circled notes.
+import error
+import filters { Comparison, Filter, Operand }
+import sql
+import server/db_query { column }
+import ./access { FullNote }
+import ./name
+import ./scene
+
+// Whatever `sort` leaves tied is in script order.
+pub fn query(notes: sql.Rows<FullNote>, conditions: Str, sort: Str) -> db_query.Query {
+  filter = if conditions.is_blank() { filters.everything() } else { filters.parse(conditions) }
+  check_scenes(filter)
+  order = filters.parse_sort(sort) + filters.parse_sort("scene,take,first_line")
+  db_query.build("notes", filter, order, _ => describe(notes))
+}
+
+fn describe(notes: sql.Rows<FullNote>) -> db_query.Table {
+  db_query.table(
+    notes,
+    fields: [
+      column("id", :int),
+      column<FullNote>("scene", :text).compared_by(column("scene_key", :text), scene_key),
+      column("take_number", :int, named: "take"),
+      column("take_number", :int),  // A Note is read by its fields' own names.
+      column("is_circled", :bool),
+      column("kind", :text),
+      column<FullNote>("character", :text).compared_by(column("character", :text), name_key),
+      column<FullNote>("item", :text).compared_by(column("item", :text), name_key),
+      column<FullNote>("prop", :text).compared_by(column("prop", :text), name_key),
+      column<FullNote>("value", :text).compared_by(column("value", :text), name_key),
+      column("first_line", :int),
+      column("last_line", :int),
+      column("author", :text),
+    ],
+    rule: filters.everything(),  // `notes` has only what the member may see.
+  )
+}
+
+fn name_key(value: filters.Value) -> filters.Value {
+  if value is :text(text) { :text(name.fold(text)) } else { value }
+}
+
+fn scene_key(value: filters.Value) -> filters.Value {
+  if label_in(value) is some(label) { :text(label.sort_key()) } else { value }
+}
+
+fn label_in(value: filters.Value) -> scene.Label? {
+  match value {
+    :text(text) => scene.parse(text)
+    :int(number) => scene.parse("{number}")
+    else => none
+  }
+}
+
+// A scene is compared by its sort key. Anything but a label has none, and would quietly match the
+// wrong scenes. The parser limits how deep this goes.
+fn check_scenes(filter: Filter) {
+  match filter {
+    :all_of(parts) | :any_of(parts) | :none_of(parts) => for part in parts { check_scenes(part) }
+    :compare(left, comparison, right) => {
+      if is_scene(left) { check_label(right) }
+      if is_scene(right) { check_label(left) }
+      if is_scene(left) or is_scene(right) {
+        error.check(
+          comparison is not (:contains | :like),
+          "a scene can't be searched with contains or like",
+        )
+      }
+    }
+    :one_of(operand, values) => if is_scene(operand) {
+      for value in values { check_label(:value(value)) }
+    }
+    :is_null(_) | :exists(_, _) => {}  // Notes have no relations, so db_query refuses an `exists`.
+  }
+}
+
+fn is_scene(operand: Operand) -> Bool { operand is :field(field) and field.text == "scene" }
+
+fn check_label(operand: Operand) {
+  is_label = operand is :value(value) and label_in(value) is not none
+  error.check(is_label, "a scene can only be compared with a label, such as '12A'")
+}
