@@ -2,7 +2,7 @@
 // functions, so a handler can't forget the rule.
 import json { Json }
 import sql
-import server/http { SignedIn }
+import server/http { MaybeStaff, SignedIn }
 import server/members_sql
 import server/row_ids
 import server/tables
@@ -85,4 +85,22 @@ fn full_notes() -> sql.Rows<FullNote> {
     join {Takes.rows()} on take.id = note.take_id
     join {members_sql.member_names()} author on author.id = note.author_id
     """
+}
+
+pub type Queries {}
+
+Queries is tables.OfMember {
+  name = "query"
+  member_column = "member_id"
+}
+
+// The library fills in the member of a query that's added to these.
+pub fn own_queries(member: SignedIn<Text>) -> sql.Writable<Queries> {
+  Queries.writable(member.owner())
+}
+
+// An admin sees everyone's queries, and other members only their own.
+pub fn visible_queries(member: MaybeStaff<Text>) -> sql.Rows<Queries> {
+  if member.staff is some(admin) { return Queries.whole().for_staff(admin).read_only() }
+  Queries.readable(member.caller.owner())
 }

@@ -48,5 +48,17 @@ pub Migrations is db.Schema {
         create index note_by_item on note (item)
         """,
     ),
+    db.step(
+      "create_query",
+      """
+        create table query (
+          id bigserial primary key,
+          member_id text not null references st_member,
+          asked_at timestamptz not null default now(),
+          kind text not null,
+          asked jsonb not null);
+        create index query_by_member on query (member_id, id)
+        """,
+    ),
   ]
 }

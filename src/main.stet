@@ -14,6 +14,7 @@ import ./access { Role }
 import ./crew
 import ./database
 import ./logging
+import ./queries
 import ./questions
 import ./takes
 
@@ -22,6 +23,7 @@ fn add_routes(edit router: http.Router<Text>) {
   takes.add_routes(edit router)
   logging.add_routes(edit router)
   questions.add_routes(edit router)
+  queries.add_routes(edit router)
   router.health("/healthz", () => true)
 }
 

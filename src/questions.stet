@@ -1,4 +1,4 @@
-// The questions that any of the crew may ask.
+// The questions that any of the crew may ask. Each is a POST, since it saves who asked it.
 import json { Json }
 import server/db
 import server/http { Request, SignedIn }
@@ -8,6 +8,7 @@ import ./answer { Support, Topic }
 import ./finding { Finding }
 import ./name { Name }
 import ./note { Kind, Line, Note }
+import ./queries { Recorded }
 import ./scene { Label }
 import ./search
 
@@ -39,10 +40,15 @@ data LineQuestion is Json {
 data LineAnswer is Json { findings: List<Finding> }
 
 // Which hand held the glass at line 42 of scene 12A?
-fn ask_about_line(member: SignedIn<Text>, request: Request, asked: LineQuestion) -> LineAnswer {
+fn ask_about_line(
+  member: SignedIn<Text>,
+  request: Request,
+  asked: LineQuestion,
+) -> Recorded<LineAnswer> {
   topic = Topic { kind: asked.kind, character: asked.character, item: asked.item }
   notes = read_notes(member, asked.scene, topic)
-  LineAnswer { findings: request.compute(() => answer.at_line(notes, topic, asked.line)) }
+  findings = request.compute(() => answer.at_line(notes, topic, asked.line))
+  queries.record(member, :line, asked, LineAnswer { findings })
 }
 
 data DisagreementsQuestion is Json {
@@ -59,10 +65,11 @@ fn ask_for_disagreements(
   member: SignedIn<Text>,
   request: Request,
   asked: DisagreementsQuestion,
-) -> DisagreementsAnswer {
+) -> Recorded<DisagreementsAnswer> {
   topic = Topic { kind: asked.kind, character: asked.character, item: asked.item }
   notes = read_notes(member, asked.scene, topic)
-  DisagreementsAnswer { disagreements: request.compute(() => answer.disagreements(notes, topic)) }
+  disagreements = request.compute(() => answer.disagreements(notes, topic))
+  queries.record(member, :disagreements, asked, DisagreementsAnswer { disagreements })
 }
 
 data TakesQuestion is Json {
@@ -76,13 +83,19 @@ data TakesQuestion is Json {
 data TakesAnswer is Json { takes: List<Support>, disagreements: List<Finding> }
 
 // Which takes show the jacket buttoned? The disagreements are all of those about the jacket.
-fn ask_which_takes(member: SignedIn<Text>, request: Request, asked: TakesQuestion) -> TakesAnswer {
+fn ask_which_takes(
+  member: SignedIn<Text>,
+  request: Request,
+  asked: TakesQuestion,
+) -> Recorded<TakesAnswer> {
   topic = Topic { kind: asked.kind, character: asked.character, item: asked.item }
   notes = read_notes(member, asked.scene, topic)
-  request.compute(() => TakesAnswer {
+  found = request.compute(() => TakesAnswer {
     takes: answer.takes_showing(notes, topic, asked.value),
     disagreements: answer.disagreements(notes, topic),
   })
+
+  queries.record(member, :takes, asked, found)
 }
 
 type PageSize = Int where 1 <= it <= 500
@@ -94,7 +107,8 @@ data Search is Json {
   limit: PageSize = 100,
 }
 
-fn search_notes(member: SignedIn<Text>, asked: Search) -> db.Page<Note> {
+fn search_notes(member: SignedIn<Text>, asked: Search) -> Recorded<db.Page<Note>> {
   query = search.query(access.circled_notes(member), asked.filter, asked.sort)
-  query.page<Note>(db.PageRequest { after: asked.after, limit: asked.limit })
+  page = query.page<Note>(db.PageRequest { after: asked.after, limit: asked.limit })
+  queries.record(member, :search, asked, page)
 }

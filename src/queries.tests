@@ -1,0 +1,40 @@
+import tasks
+import server/scenarios
+import ./main { column, hired, signed_in, with_server }
+
+with scenarios
+
+test "each kind of query carries the member who made it" {
+  with_server(() => {
+    ed = hired("ed", "crew")
+    for path in ["/questions/takes", "/questions/disagreements", "/search"] {
+      expect ed.post(path, `{}`).text_at("asked_by") == "ed"
+    }
+
+    expect ed.post("/questions/line", `{"scene":"12a","line":42}`).body
+      == `{"asked_by":"ed","findings":[]}`
+    expect ed.post("/search", `{"filter":"take ="}`).status() == 400
+
+    saved = ed.get("/queries")
+    expect column(saved, "items", "kind") == ["line", "search", "disagreements", "takes"]
+    expect column(saved, "items", "asked_by") == ["ed", "ed", "ed", "ed"]
+    expect saved.text_at("items.0.asked.scene") == "12A"
+      and saved.int_at("items.0.asked.line") == 42
+    expect saved.text_at("items.0.asked_at").starts_with("2027-03-01T")
+  })
+}
+
+test "members who ask at once each see their own query, and an admin sees them all" {
+  with_server(() => {
+    names = ["ed", "flo", "sam"]
+    crew = [hired("ed", "crew"), hired("flo", "crew"), hired("sam", "supervisor")]
+    askers = tasks.map_index(3, i => crew[i].post("/search", `{}`).text_at("asked_by"))
+    for i, name in names {
+      expect askers[i] == name
+      expect column(crew[i].get("/queries"), "items", "asked_by").join(" ") == name
+    }
+
+    expect column(signed_in("admin").get("/queries"), "items", "asked_by").sorted()
+      == ["ed", "flo", "sam"]
+  })
+}
