@@ -1,0 +1,45 @@
+import server/access_test { Customer }
+import server/scenarios
+import server/test_db
+import ./main { hire, hired, log, put_take, signed_in, with_server }
+
+with scenarios
+
+fn set_up_crew(name: Str) -> Customer {
+  (admin, supervisor, editor) =
+    (signed_in("admin"), hired("{name}_sup", "supervisor"), hired(name, "crew"))
+  leaver_id = hire("{name}_gone", "supervisor")
+  leaver = signed_in("{name}_gone")
+  _ = admin.patch("/crew/{leaver_id}", `{"is_disabled":true}`)
+  _ = put_take(supervisor, "12", 1, true)
+  _ = put_take(supervisor, "12", 2, false)
+  _ = log(supervisor, "12", 1, "costume {name} jacket open", 1, 9)
+  _ = log(supervisor, "12", 2, "eyeline {name} never_printed", 1, 9)
+  _ = editor.post("/questions/line", `{"scene":"12","line":1}`)
+  _ = editor.post("/search", `{"filter":"take > 0","sort":"-scene"}`)
+  Customer {
+    people: [supervisor, editor],
+    staff: [admin],
+    staff_only: ["/crew/*"],
+    never_changes: [([editor], "select * from take"), ([editor], "select * from note")],
+    never_sees: [
+      ([editor], "select value from note join take on take.id = take_id where not is_circled"),
+    ],
+    refused: [(editor, "/scenes/*"), (editor, "/notes/*"), (leaver, "/* except /login /healthz")],
+  }
+}
+
+// This finds each route by itself, including any that are added later. The whole crew shares one
+// film, so it's the roles that are kept apart.
+test "each route keeps to its roles" {
+  set_time_limit(5m)
+  access_test.run(
+    with_server,
+    set_up_crew,
+    [
+      :shared("/*"),
+      :untested("PUT /password"),  // It ends the caller's sessions, so crew.tests tries it instead.
+    ],
+    read_rows: test_db.rows,
+  )
+}
