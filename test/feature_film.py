@@ -1,0 +1,116 @@
+#!/usr/bin/env python3
+"""Runs the built server on a long film, and checks each kind of answer at that size.
+
+Arguments, if any, are the numbers of scenes, of takes in each scene and of notes on each take.
+"""
+import http.client
+import json
+import os
+import subprocess
+import sys
+import time
+from concurrent.futures import ThreadPoolExecutor
+
+SCENES, TAKES, NOTES = map(int, sys.argv[1:] or (100, 10, 10))
+PASSWORD = "a long password"
+
+
+def start():
+    env = dict(os.environ, ADMIN_NAME="admin", ADMIN_PASSWORD=PASSWORD)
+    with open("server.log", "a") as log:
+        server = subprocess.Popen([os.environ["PROGRAM"]], env=env, stdout=log, stderr=log)
+    for _ in range(600):
+        try:
+            Client().call("GET", "/healthz")
+            return server
+        except (OSError, AssertionError):
+            time.sleep(0.1)
+    server.kill()
+    sys.exit("the server didn't start")
+
+
+class Client:
+    def __init__(self, token=None):
+        self.connection = http.client.HTTPConnection("127.0.0.1", int(os.environ["PORT"]))
+        self.headers = {"content-type": "application/json"}
+        if token:
+            self.headers["authorization"] = f"Bearer {token}"
+
+    def call(self, method, path, body=None):
+        sent = None if body is None else json.dumps(body).encode()
+        self.connection.request(method, path, sent, self.headers)
+        reply = self.connection.getresponse()
+        text = reply.read()
+        assert reply.status < 300, (method, path, reply.status, text)
+        return json.loads(text) if text.startswith(b"{") else None
+
+    def ask(self, path, **body):
+        began = time.monotonic()
+        answer = self.call("POST", path, body)
+        print(f"{time.monotonic() - began:6.2f} s  {path} {str(body)[:70]}")
+        return answer
+
+
+def label(index):
+    return f"{index // 3 + 1}{['', 'A', 'B'][index % 3]}"
+
+
+def shoot(token, scene):
+    """Every take but the last is circled. Take 1 uses the right hand, and the others the left."""
+    client = Client(token)
+    for take in range(1, TAKES + 1):
+        path = f"/scenes/{scene}/takes/{take}"
+        client.call("PUT", path, {"is_circled": take < TAKES})
+        for n in range(NOTES):
+            client.call("POST", f"{path}/notes", {
+                "kind": "prop", "character": "Anna", "item": "glass",
+                "value": "right" if take == 1 else "left",
+                "first_line": 10 * n + 1, "last_line": 10 * n + 5,
+            })
+
+
+def check_answers(client, scenes):
+    values = [
+        {"character": "anna", "value": "left", "takes": list(range(2, TAKES))},
+        {"character": "anna", "value": "right", "takes": [1]},
+    ]
+    [found] = client.ask("/questions/line", scene=scenes[-1], line=5)["findings"]
+    assert found["takes_disagree"] and found["values"] == values
+
+    jumps = client.ask("/questions/disagreements")["disagreements"]
+    places = [(jump["subject"]["scene"], jump["first_line"], jump["last_line"]) for jump in jumps]
+    assert places == [(scene, 10 * n + 1, 10 * n + 5) for scene in scenes for n in range(NOTES)]
+    assert all(jump["values"] == values for jump in jumps)
+
+    showing = client.ask("/questions/takes")
+    takes = [(take["scene"], take["take"]) for take in showing["takes"]]
+    assert takes == [(scene, take) for scene in scenes for take in range(1, TAKES)]
+    assert showing["disagreements"] == jumps
+
+    longest_filter = " or ".join(f'prop contains "{n:0100}"' for n in range(450)) + " or take = 1"
+    page = client.ask("/search", filter=longest_filter, sort="-scene", limit=500)
+    assert page["items"][0]["scene"] == scenes[-1]
+    assert len(page["items"]) == min(500, SCENES * NOTES)
+
+
+def main():
+    server = start()
+    try:
+        token = Client().call("POST", "/login", {"name": "admin", "password": PASSWORD})["token"]
+        scenes = [label(index) for index in range(SCENES)]
+        with ThreadPoolExecutor(4) as pool:
+            list(pool.map(lambda scene: shoot(token, scene), reversed(scenes)))
+
+        # The notes and the session outlast the server.
+        server.kill()
+        server.wait()
+        server = start()
+        check_answers(Client(token), scenes)
+
+        server.terminate()
+        assert server.wait(30) == 0
+    finally:
+        server.kill()
+
+
+main()
