@@ -13,9 +13,13 @@ import ./scene { Label }
 import ./search
 
 pub fn add_routes(edit router: http.Router<Text>) {
-  router.write("POST /questions/line", ask_about_line)
-  router.write("POST /questions/disagreements", ask_for_disagreements)
-  router.write("POST /questions/takes", ask_which_takes)
+  // A question about a whole film reads all of its notes, and that can outlast the usual 250 ms.
+  router.with(http.Options { cpu: 5s }, group => {
+    group.write("POST /questions/line", ask_about_line)
+    group.write("POST /questions/disagreements", ask_for_disagreements)
+    group.write("POST /questions/takes", ask_which_takes)
+  })
+
   router.write("POST /search", search_notes)
 }
 
