@@ -12,6 +12,9 @@ Name is Shown {
 pub Name is FromText {
   misfit = "must be 1 to 200 printable characters"
   fn read(text: Str) -> Name? { parse(text) }
+
+  // The database holds the key. Checking it again would only slow down each answer.
+  fn read_saved(text: Str) -> Name? { Name { key: text } }
 }
 
 pub fn parse(text: Str) -> Name? {

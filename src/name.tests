@@ -6,8 +6,8 @@ test "a name can't be blank, too long or unprintable" {
   expect parse(each("", " \u{a0}", "a".repeat(201), "a\u{0}b")) is none
 }
 
-// The database holds the key, which is parsed again when it's read.
-test "a saved name reads back as it was" (text: Text) {
+// A member may copy a name out of an answer, and into their next question.
+test "a name that's shown reads back as it was" (text: Text) {
   if parse(text) is some(name) { expect parse(name.key) == name }
 }
 
