@@ -37,6 +37,7 @@ pub fn at_line(notes: [Note], topic: Topic, line: Line) -> List<Finding> {
     found.first_line == line and found.last_line == line and is_exact(found, notes, line)
   }
 
+  claim every found in result { not found.values.is_empty() }
   claim every note in notes {
     if note.is_circled and is_on(note, topic) and note.first_line <= line <= note.last_line {
       any found in result { is_about(note, found.subject) }
@@ -50,6 +51,7 @@ pub fn at_line(notes: [Note], topic: Topic, line: Line) -> List<Finding> {
       done.first_line == line and done.last_line == line and is_exact(done, notes, line)
     }
 
+    invariant every done in findings { not done.values.is_empty() }
     invariant every note in notes {
       if note.is_circled and is_on(note, topic) and note.first_line <= line <= note.last_line {
         _rest.has(subject_of(note)) or any done in findings { is_about(note, done.subject) }

@@ -252,6 +252,26 @@ pub spec fn is_exact(found: Finding, notes: [Note], line: Int) -> Bool {
     and found.takes_disagree == disagree(notes, found.subject, line)
 }
 
+// The harm to rule out: an editor cuts from one circled take to another, the second never has the
+// hand, state or eyeline that the first had, and the finding calls that agreement.
+pub proof fn no_jump_is_called_agreement(
+  found: Finding,
+  notes: [Note],
+  line: Line,
+  from: Note,
+  to: Note,
+) {
+  require is_exact(found, notes, line), notes.has(from), notes.has(to)
+  require counts(from, found.subject, line), counts(to, found.subject, line)
+  require every note in notes {
+    if note.take_number == to.take_number and counts(note, found.subject, line) {
+      note.value != from.value
+    }
+  }
+
+  claim found.takes_disagree and found.values.size >= 2
+}
+
 pub spec fn is_real_disagreement(found: Finding, notes: [Note]) -> Bool {
   found.takes_disagree
     and found.first_line <= found.last_line
