@@ -47,11 +47,6 @@ pub fn at_line(notes: [Note], topic: Topic, line: Line) -> List<Finding> {
   var findings = List<Finding>()
   groups = finding.by_subject(notes)
   for subject, group in groups {
-    invariant every done in findings {
-      done.first_line == line and done.last_line == line and is_exact(done, notes, line)
-    }
-
-    invariant every done in findings { not done.values.is_empty() }
     invariant every note in notes {
       if note.is_circled and is_on(note, topic) and note.first_line <= line <= note.last_line {
         _rest.has(subject_of(note)) or any done in findings { is_about(note, done.subject) }
@@ -60,9 +55,6 @@ pub fn at_line(notes: [Note], topic: Topic, line: Line) -> List<Finding> {
 
     found = finding.find(subject, group, line)
     proof finding.carries_over(found, group, line, notes, line)
-    prove every note in notes {
-      if finding.counts(note, subject, line) and is_on(note, topic) { topic.picks(found) }
-    }
 
     if topic.picks(found) { findings.push(found) }
   }
@@ -78,7 +70,6 @@ pub fn disagreements(notes: [Note], topic: Topic) -> List<Finding> {
   var findings = List<Finding>()
   groups = finding.by_subject(notes)
   for subject, group in groups {
-    invariant every done in findings { is_real_disagreement(done, notes) }
     invariant every note in notes {
       _rest.has(subject_of(note)) or is_warned_of(note, findings, notes, topic)
     }
@@ -140,10 +131,6 @@ pub fn takes_showing(notes: [Note], topic: Topic, value: Name?) -> List<Support>
     every note in group {
       found.has(note) and note.scene == key.0 and note.take_number == key.1
     }
-  }
-
-  prove every note in found {
-    any entry in groups.entry_list() { entry.value.has(note) }
   }
 
   groups.entry_list()

@@ -56,6 +56,7 @@ pub fn find(subject: Subject, group: [Note], line: Line) -> Finding {
 
   var values = List<Value>()
   for at, note in group {
+    // Nothing has been made up or split in two, and no note so far has been left out.
     invariant are_shown(values, group, subject, line) and are_distinct(values)
     invariant are_listed(group[..at], values, subject, line)
 

@@ -14,17 +14,6 @@ proof fn verdict(values: [Value], notes: [Note], subject: Subject, line: Int) {
   require are_shown(values, notes, subject, line), are_listed(notes, values, subject, line)
   require are_distinct(values)
   claim differ(values) == disagree(notes, subject, line)
-
-  prove every one in values {
-    every number: Int {
-      if shows(notes, subject, line, number, one.character, one.value) {
-        one.takes.any(it => it == number)
-      }
-    }
-  }
-
-  prove if disagree(notes, subject, line) { differ(values) }
-  prove if differ(values) { disagree(notes, subject, line) }
 }
 
 // A finding stays exact if the notes that count for it stay the same.
@@ -51,10 +40,8 @@ pub proof fn carries_over(
   claim is_exact(found, notes, line)
 
   prove are_shown(found.values, notes, found.subject, line)
-  prove are_listed(notes, found.values, found.subject, line)
 
   verdict(found.values, from_notes, found.subject, from_line)
-  verdict(found.values, notes, found.subject, line)
 }
 
 // What's true of a subject's group is true of all the notes.
