@@ -44,6 +44,8 @@ pub fn by_subject(notes: [Note]) -> Map<Subject, List<Note>> {
 }
 
 pub fn subject_of(note: Note) -> Subject {
+  claim is_about(note, result)
+
   character = if note.kind is :prop { none } else { some(note.character) }
   Subject { scene: note.scene, kind: note.kind, character, item: note.item }
 }
