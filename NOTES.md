@@ -14,3 +14,18 @@
 4. Scene labels sort by number and then by suffix, so 12 < 12A < 12B < 13, and the order is total and consistent with equality.
 5. Only signed-in crew see anything, and only supervisors and admins change the log.
 6. Each note and each query carries the member who made it.
+
+## Other rules
+- One server holds one film, and its whole crew shares it. Nobody signs up by themselves.
+- An admin sets a member's first password and can replace it, so an admin could sign in as that member. Only the first admin can change another admin.
+- Members are disabled and never removed. Their notes still count.
+- Characters, items and values are kept in lower case, with single spaces, and have 1 to 200 characters. Accents count. Different words are different values, so "open" disagrees with "unbuttoned".
+- A scene label is a number up to 999,999 and up to 8 letters from A to Z. Case and leading zeros don't count. A label with a prefix, such as A12, is refused.
+- Lines and takes are numbered from 1 to 999,999. 12 and 12A are different scenes, and their takes are never compared.
+- A take has to be added before its notes. It's never deleted, and keeps its notes if it loses its circle.
+- A note isn't edited. Any supervisor may delete it and log another.
+- Naming a character in a question picks the findings that they're in, and hides no one else's value in those.
+- The disagreements that come with "which takes show it" ignore the `value` that was asked for.
+- A question that nothing matches gets empty lists, even if there's no such scene.
+- In a search, a scene can only be compared with a label, and not by `contains` or `like`. `scene starts_with "12"` finds 12 and 12A, but not 120. Ties are sorted by scene, take and first line.
+- Each query that's answered is saved, with no quota or expiry. One that's refused isn't saved.

@@ -1,3 +1,88 @@
 # Printed Take Lookup
 
-An HTTP service on Postgres that answers a film crew's continuity questions from circled takes.
+An HTTP service on Postgres for a film's continuity notes. The script supervisor logs props, costumes and eyelines for each take. Crew sign in and ask about them, and get answers from circled takes only, with every place where those takes disagree.
+
+## Running it
+Build it with `stet build`, and give it a Postgres database, version 14 or later. It makes its own tables and its first admin, and listens on 127.0.0.1:8080 unless `HOST` or `PORT` is set.
+
+    export DATABASE_URL=postgres://localhost/continuity
+    ADMIN_NAME=admin ADMIN_PASSWORD='a long password' tmp/main
+
+Then, in another shell, log two takes and ask which hand held the glass:
+
+    token=$(curl -s 127.0.0.1:8080/login --json '{"name":"admin","password":"a long password"}' |
+      sed 's/.*"token":"\([^"]*\)".*/\1/')
+    call() { curl -s -X "$1" "127.0.0.1:8080$2" -H "Authorization: Bearer $token" --json "$3"; echo; }
+
+    call PUT /scenes/12A/takes/1 '{"is_circled":true}'
+    call PUT /scenes/12A/takes/2 '{"is_circled":true}'
+    call POST /scenes/12A/takes/1/notes \
+      '{"kind":"prop","character":"Anna","item":"glass","value":"left","first_line":38,"last_line":45}'
+    call POST /scenes/12A/takes/2/notes \
+      '{"kind":"prop","character":"Anna","item":"glass","value":"right","first_line":42,"last_line":50}'
+
+    call POST /questions/takes '{"item":"glass","value":"left"}'
+    call POST /questions/disagreements '{}'
+    call POST /search '{"filter":"scene >= \"12A\" and prop = \"glass\"","sort":"character,-take"}'
+    call POST /questions/line '{"scene":"12A","line":42,"item":"glass"}'
+
+The last answer is:
+
+    {"asked_by":"admin","findings":[{
+      "subject":{"scene":"12A","kind":"prop","item":"glass"},
+      "first_line":42,"last_line":42,"takes_disagree":true,"values":[
+        {"character":"anna","value":"left","takes":[1]},
+        {"character":"anna","value":"right","takes":[2]}]}]}
+
+## Notes
+A note has a `kind`, a `character`, a `first_line` and a `last_line`, and these. Takes are compared within a scene, on one *subject* at a time. Two takes *disagree* at a line if both have a note on the subject there, and one has a value that the other lacks.
+
+| `kind` | `item` | `value` | Its subject |
+|-|-|-|-|
+| `prop` | The prop | `left`, `right`, `both` or `neither` | The prop, whoever holds it |
+| `costume` | The garment | Its state, such as `buttoned` | That character's garment |
+| `eyeline` | Left out | Where they look | That character's eyeline |
+
+## Routes
+The roles are `crew`, `supervisor` and `admin`, and each may do all that the one before it may. Fields in brackets are optional.
+
+| Who | Route | Fields | What it does |
+|-|-|-|-|
+| Anyone | `POST /login` | name, password | Returns a bearer `token` |
+| Anyone | `GET /healthz` | | Says whether the server is up |
+| Crew | `POST /questions/line` | scene, line, [kind, character, item] | Gives each subject's values at that line, with their takes |
+| Crew | `POST /questions/takes` | [scene, kind, character, item, value] | Lists the takes that show it, and the disagreements about it |
+| Crew | `POST /questions/disagreements` | [scene, kind, character, item] | Lists each stretch of lines on which takes disagree |
+| Crew | `POST /search` | [filter, sort, limit, after] | Finds notes on circled takes |
+| Crew | `GET /queries` | | Lists your questions and searches, or for an admin, everyone's |
+| Crew | `GET /takes` | [?scene=] | Lists takes in script order |
+| Crew | `PUT /password` | old_password, password | Ends your sessions, and returns a new token |
+| Crew | `POST /logout` | | Ends this session |
+| Supervisor | `PUT /scenes/:scene/takes/:number` | is_circled | Adds a take, or changes its circle |
+| Supervisor | `POST /scenes/:scene/takes/:number/notes` | A note | Logs it. Send an `Idempotency-Key` to make a retry safe |
+| Supervisor | `GET /scenes/:scene/takes/:number/notes` | | Lists a take's notes, circled or not |
+| Supervisor | `DELETE /notes/:id` | | Deletes a note |
+| Admin | `POST /crew` | name, password, role | Adds a member |
+| Admin | `GET /crew` | | Lists the members |
+| Admin | `PATCH /crew/:id` | [role, is_disabled] | Changes a member |
+| Admin | `PUT /crew/:id/password` | password | Replaces a forgotten password |
+
+Lists of takes, notes and queries come in pages: pass `limit`, and a page's `next` as `after`. An answer to a question is never cut short. One about a whole film of 180,000 notes takes about 2 seconds. One that needs over 256 MB fails with 500, as it does at 400,000 notes, or with thousands of different values for one subject at once. Ask about a scene or an item instead.
+
+A `filter` compares `scene`, `take`, `kind`, `character`, `item`, `prop`, `value`, `first_line`, `last_line`, `author` or `id` by `=`, `!=`, `<`, `<=`, `>`, `>=`, `in (…)`, `contains`, `starts_with` or `like`, joined by `and`, `or` and `not`. `prop` is a prop note's item, and null for other notes. A `sort` lists the same fields, with `-` for descending.
+
+## What's proved
+Given the notes that were read from the database:
+- A note on lines a to b covers line n exactly when a ≤ n ≤ b.
+- Each value and take in an answer comes from a note on a circled take that covers those lines.
+- An answer about a line has every subject that was asked about and has a circled note there. It gives all of that subject's values, each with all of its takes, and says whether they disagree.
+- Every line on which circled takes disagree about what was asked is in a reported stretch. Each stretch is a real disagreement on all of its lines, with all of its values and takes.
+- "Which takes show it" lists exactly the matching notes on circled takes, each under its own take.
+- Scene labels sort by number and then suffix, in a total order that's consistent with equality. The keys that the database sorts them by have that same order.
+
+## What's only tested
+- Reading the right notes from the database, and writing answers as JSON. Both are also compared with a plain model.
+- That answers about a line or about disagreements leave out other subjects, that they're in script order, and that neighboring stretches are joined.
+- Search, including that it only sees circled takes.
+- Reading scene labels, and matching names whatever their case or spacing.
+- Sign-in, roles, and that each note and query carries its member.

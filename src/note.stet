@@ -10,10 +10,8 @@ import ./takes { TakeNumber }
 pub const max_line = 999_999
 pub type Line = Int where 1 <= it <= max_line
 
-// | Kind    | `item`      | `value`                  |
-// | prop    | the prop    | the hand that holds it   |
-// | costume | the garment | its state                |
-// | eyeline | none        | where the character looks |
+// A note's `item` and `value` are a prop and the hand that holds it, or a garment and its state. An
+// eyeline has no item, and its value is where the character looks.
 pub type Kind = prop | costume | eyeline
 pub Kind is Json
 pub Kind is Row
