@@ -60,5 +60,18 @@ pub Migrations is db.Schema {
         create index query_by_member on query (member_id, id)
         """,
     ),
+    // Notes are picked by their take's key and grouped by its label, so the two have to agree. The
+    // label is the key without the zeros that pad its number, which gives each scene one spelling.
+    // Older builds keep to this too, so it's safe to go back to one.
+    db.step(
+      "check_scene_key",
+      """
+        alter table take add constraint scene_matches_key check (
+          scene_key ~ '^[0-9]\{6}[A-Z]\{0,8}$' and scene = regexp_replace(scene_key, '^0\{1,5}', ''))
+          not valid
+        """,
+    ).ignorable(),
+    db.step("validate_scene_key", "alter table take validate constraint scene_matches_key")
+      .ignorable(),
   ]
 }

@@ -1,0 +1,83 @@
+// What the database itself refuses. No route sends these statements, so the tests send their own.
+import sql
+import server/db { Db }
+import server/scenarios
+import server/test_db
+import ./main { column, hired, put_take, with_server }
+import ./scene { Label }
+
+with scenarios
+
+// Sends a write as another program might. Returns the database's code if it's refused.
+fn refusal(write: Sql) -> Text? {
+  with db.Pool = db.new_pool(), Db = test_db.of_scene() {
+    _ = db.execute(db.unchecked(write)) catch e { return "{e.code}" }
+  }
+
+  none
+}
+
+const check_violation: Text = "23514"
+
+fn add_take(scene: Str, key: Str) -> Text? {
+  refusal("""
+    insert into take (scene, scene_key, take_number, is_circled) values ({scene}, {key}, 1, true)
+    """)
+}
+
+test "a take can't be saved with a label and a key that disagree" {
+  with_server(() => {
+    mismatches = [
+      ("12A", "000012B"),
+      ("12", "000012A"),
+      ("12A", "000013A"),
+      ("12", "120000"),
+      ("12A", "12A"),
+      ("12", "0000012"),
+      ("012A", "000012A"),
+      ("12a", "000012a"),
+      ("12É", "000012É"),
+      ("12\n", "000012\n"),
+      ("1ABCDEFGHI", "000001ABCDEFGHI"),
+      ("", "000000"),
+      ("", ""),
+    ]
+
+    for (scene, key) in mismatches { expect add_take(scene, key) == check_violation }
+
+    expect add_take("12A", "000012A") is none
+    expect refusal("update take set scene = '12B'") == check_violation
+    expect refusal("update take set scene_key = '000012B'") == check_violation
+    expect test_db.rows("select scene, scene_key from take") == [["12A", "000012A"]]
+  })
+}
+
+type Labels = List<Label> where it.size <= 8
+
+test "any label can be saved, is found by its key, and is listed in order" (drawn: Labels) {
+  set_time_limit(120s)
+  with_server(() => {
+    sam = hired("sam", "supervisor")
+    edges = ["0", "0A", "10", "100000", "999999ZZZZZZZZ"].filter_map(text => scene.parse(text))
+    labels = Set.of(drawn + edges).keys()
+    for label in labels { expect put_take(sam, "{label}", 1, true).status() == 200 }
+    for label in labels {
+      expect column(sam.get("/takes?scene={label}"), "items", "scene") == ["{label}"]
+    }
+
+    expect column(sam.get("/takes"), "items", "scene") == labels.sorted().map(label => "{label}")
+  })
+}
+
+test "takes that were saved before that check are kept" {
+  old_takes: Sql = """
+    insert into take (scene, scene_key, take_number, is_circled)
+    values ('12A', '000012A', 1, true), ('0', '000000', 1, false)
+    """
+  test_db.run(main.main, Migrations.steps[..7], inserts: [old_takes], () => {
+    expect test_db.rows("select scene from take order by scene_key") == [["0"], ["12A"]]
+    expect test_db.rows(
+      "select convalidated from pg_constraint where conname = 'scene_matches_key'"
+    ) == [["t"]]
+  })
+}
