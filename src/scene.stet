@@ -43,3 +43,6 @@ pub proof fn keys_sort_as_labels_do(a: Label, b: Label) {
   claim (a.sort_key() < b.sort_key()) == (a < b)
   claim (a.sort_key() == b.sort_key()) == (a == b)
 }
+
+// A take's label is saved as text, and its notes are grouped by the label that's read back.
+pub proof fn label_reads_back(label: Label) { claim Label.read(label.text()) == label }
