@@ -1,7 +1,9 @@
 // The answer to each kind of question. These may be given any notes, circled or not, in any order.
+part proofs/answer
+
 import json { Json }
 import ./finding {
-  Finding, disagree, is_about, is_exact, is_real_disagreement, is_reported, subject_of,
+  Finding, Subject, disagree, is_about, is_exact, is_real_disagreement, is_reported, subject_of,
 }
 import ./name { Name }
 import ./note { Kind, Line, Note }
@@ -15,6 +17,17 @@ pub spec fn is_on(note: Note, topic: Topic) -> Bool {
   (topic.kind is none or topic.kind == note.kind)
     and (topic.character is none or topic.character == note.character)
     and (topic.item is none or topic.item == note.item)
+}
+
+// A circled note on the topic is about the subject, and covers the line.
+pub spec fn is_asked_about(subject: Subject, notes: [Note], topic: Topic, line: Int) -> Bool {
+  any note in notes { finding.counts(note, subject, line) and is_on(note, topic) }
+}
+
+pub spec fn is_all_asked_about(found: Finding, notes: [Note], topic: Topic) -> Bool {
+  every line in found.first_line..=found.last_line {
+    is_asked_about(found.subject, notes, topic, line)
+  }
 }
 
 fn allows<T: Equal>(wanted: T?, actual: T?) -> Bool { wanted is none or wanted == actual }
@@ -38,6 +51,8 @@ pub fn at_line(notes: [Note], topic: Topic, line: Line) -> List<Finding> {
   }
 
   claim every found in result { not found.values.is_empty() }
+  claim every found in result { is_asked_about(found.subject, notes, topic, line) }
+  claim result.all_distinct(found => found.subject)
   claim every note in notes {
     if note.is_circled and is_on(note, topic) and note.first_line <= line <= note.last_line {
       any found in result { is_about(note, found.subject) }
@@ -53,6 +68,8 @@ pub fn at_line(notes: [Note], topic: Topic, line: Line) -> List<Finding> {
       }
     }
 
+    invariant every done in findings { not _rest.has(done.subject) }
+
     found = finding.find(subject, group, line)
     proof finding.carries_over(found, group, line, notes, line)
 
@@ -66,6 +83,7 @@ pub fn at_line(notes: [Note], topic: Topic, line: Line) -> List<Finding> {
 pub fn disagreements(notes: [Note], topic: Topic) -> List<Finding> {
   claim every found in result { is_real_disagreement(found, notes) }
   claim every note in notes { is_warned_of(note, result, notes, topic) }
+  claim every found in result { is_all_asked_about(found, notes, topic) }
 
   var findings = List<Finding>()
   groups = finding.by_subject(notes)
@@ -87,6 +105,14 @@ pub fn disagreements(notes: [Note], topic: Topic) -> List<Finding> {
       } by {
         prove is_exact(found, notes, line)
       }
+    }
+
+    prove every found in picked {
+      every line in found.first_line..=found.last_line {
+        is_asked_about(found.subject, notes, topic, line)
+      }
+    } by {
+      picks_what_is_asked(topic, found, notes, line)
     }
 
     findings.append(picked)
