@@ -3,7 +3,8 @@ part proofs/answer
 
 import json { Json }
 import ./finding {
-  Finding, Subject, disagree, is_about, is_exact, is_real_disagreement, is_reported, subject_of,
+  Finding, Subject, are_separate, disagree, is_about, is_exact, is_real_disagreement, is_reported,
+  subject_of,
 }
 import ./name { Name }
 import ./note { Kind, Line, Note }
@@ -84,6 +85,7 @@ pub fn disagreements(notes: [Note], topic: Topic) -> List<Finding> {
   claim every found in result { is_real_disagreement(found, notes) }
   claim every note in notes { is_warned_of(note, result, notes, topic) }
   claim every found in result { is_all_asked_about(found, notes, topic) }
+  claim are_separate(result)
 
   var findings = List<Finding>()
   groups = finding.by_subject(notes)
@@ -91,6 +93,8 @@ pub fn disagreements(notes: [Note], topic: Topic) -> List<Finding> {
     invariant every note in notes {
       _rest.has(subject_of(note)) or is_warned_of(note, findings, notes, topic)
     }
+
+    invariant are_separate(findings) and every done in findings { not _rest.has(done.subject) }
 
     stretches = finding.disagreements(subject, group)
     proof finding.group_stands_for_all(stretches, group, notes, subject)
@@ -115,6 +119,8 @@ pub fn disagreements(notes: [Note], topic: Topic) -> List<Finding> {
       picks_what_is_asked(topic, found, notes, line)
     }
 
+    prove are_separate(picked)
+    prove every found in picked { found.subject == subject }
     findings.append(picked)
   }
 

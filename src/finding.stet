@@ -111,9 +111,12 @@ pub fn disagreements(subject: Subject, group: [Note]) -> List<Finding> {
     if disagree(group, subject, line) { is_reported(result, subject, line) }
   }
 
+  claim are_separate(result)
+
   var findings = List<Finding>(), line: Int = 1
   while line <= max_line {
     invariant line >= 1
+    invariant are_separate(findings) and every done in findings { done.last_line < line }
     invariant every done in findings {
       done.subject == subject and is_real_disagreement(done, group)
     }
@@ -285,4 +288,18 @@ pub spec fn is_reported(findings: [Finding], subject: Subject, line: Int) -> Boo
   any found in findings {
     found.subject == subject and found.first_line <= line <= found.last_line
   }
+}
+
+// A subject's stretches are in order and share no line, and two that touch have different values.
+pub spec fn are_separate(findings: [Finding]) -> Bool {
+  every i in 0..findings.size {
+    every j in 0..i {
+      if findings[j].subject == findings[i].subject { ends_before(findings[j], findings[i]) }
+    }
+  }
+}
+
+pub spec fn ends_before(earlier: Finding, later: Finding) -> Bool {
+  earlier.last_line < later.first_line
+    and if earlier.last_line + 1 == later.first_line { earlier.values != later.values }
 }
