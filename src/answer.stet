@@ -157,6 +157,12 @@ pub fn takes_showing(notes: [Note], topic: Topic, value: Name?) -> List<Support>
     }
   }
 
+  // No take is listed twice, and nor is a note, unless it was given twice.
+  claim result.all_distinct(support => (support.scene, support.take_number))
+  claim every support in result {
+    every note in support.notes { support.notes.count_of(note) == notes.count_of(note) }
+  }
+
   found = supporting_notes(notes, topic, value)
   groups = found.group_by(note => (note.scene, note.take_number))
   prove every key, group in groups {
@@ -174,6 +180,8 @@ fn supporting_notes(notes: [Note], topic: Topic, value: Name?) -> List<Note> {
   claim every note in notes {
     if supports(note, topic, value) { result.has(note) }
   }
+
+  claim every note in result { result.count_of(note) == notes.count_of(note) }
 
   var found =
     notes.filter(note => note.is_circled and topic.matches(note) and allows(value, note.value))

@@ -58,7 +58,7 @@ pub fn find(subject: Subject, group: [Note], line: Line) -> Finding {
 
   var values = List<Value>()
   for at, note in group {
-    // Nothing has been made up or split in two, and no note so far has been left out.
+    // Nothing has been made up, repeated or split in two, and no note so far has been left out.
     invariant are_shown(values, group, subject, line) and are_distinct(values)
     invariant are_listed(group[..at], values, subject, line)
 
@@ -244,13 +244,13 @@ pub spec fn are_listed(notes: [Note], values: [Value], subject: Subject, line: I
 
 pub spec fn are_distinct(values: [Value]) -> Bool {
   every i in 0..values.size {
-    every j in 0..i {
+    values[i].takes.all_distinct(number => number) and every j in 0..i {
       values[i].character != values[j].character or values[i].value != values[j].value
     }
   }
 }
 
-// Nothing is made up, left out or split in two, and the verdict is right.
+// Nothing is made up, left out, repeated or split in two, and the verdict is right.
 pub spec fn is_exact(found: Finding, notes: [Note], line: Int) -> Bool {
   are_shown(found.values, notes, found.subject, line)
     and are_listed(notes, found.values, found.subject, line)
