@@ -60,24 +60,27 @@ pub fn at_line(notes: [Note], topic: Topic, line: Line) -> List<Finding> {
     }
   }
 
-  var findings = List<Finding>()
   groups = finding.by_subject(notes)
-  for subject, group in groups {
-    invariant every note in notes {
-      if note.is_circled and is_on(note, topic) and note.first_line <= line <= note.last_line {
-        _rest.has(subject_of(note)) or any done in findings { is_about(note, done.subject) }
-      }
-    }
-
-    invariant every done in findings { not _rest.has(done.subject) }
-
-    found = finding.find(subject, group, line)
-    proof finding.carries_over(found, group, line, notes, line)
-
-    if topic.picks(found) { findings.push(found) }
+  all = groups.map((subject, group) => finding.find(subject, group, line))
+  prove every found in all {
+    groups.has(found.subject) and is_exact(found, groups[found.subject], line)
   }
 
-  findings
+  prove every found in all { is_exact(found, notes, line) } by {
+    finding.carries_over(found, groups[found.subject], line, notes, line)
+  }
+
+  prove every found in all {
+    topic.picks(found) == is_asked_about(found.subject, notes, topic, line)
+  } by {
+    picks_what_is_asked(topic, found, notes, line)
+  }
+
+  prove every subject, _ in groups {
+    any found in all { found.subject == subject }
+  }
+
+  all.into_filtered(found => topic.picks(found))
 }
 
 // Returns every stretch of lines on which takes disagree, if a note on the topic is part of it.
@@ -87,44 +90,27 @@ pub fn disagreements(notes: [Note], topic: Topic) -> List<Finding> {
   claim every found in result { is_all_asked_about(found, notes, topic) }
   claim are_separate(result)
 
-  var findings = List<Finding>()
   groups = finding.by_subject(notes)
-  for subject, group in groups {
-    invariant every note in notes {
-      _rest.has(subject_of(note)) or is_warned_of(note, findings, notes, topic)
-    }
-
-    invariant are_separate(findings) and every done in findings { not _rest.has(done.subject) }
-
-    stretches = finding.disagreements(subject, group)
-    proof finding.group_stands_for_all(stretches, group, notes, subject)
-    picked = stretches.filter(found => topic.picks(found))
-    prove every note in notes {
-      if subject_of(note) == subject { is_warned_of(note, picked, notes, topic) }
-    } by {
-      prove every found in stretches {
-        every line in found.first_line..=found.last_line {
-          if finding.counts(note, subject, line) and is_on(note, topic) { topic.picks(found) }
-        }
-      } by {
-        prove is_exact(found, notes, line)
-      }
-    }
-
-    prove every found in picked {
-      every line in found.first_line..=found.last_line {
-        is_asked_about(found.subject, notes, topic, line)
-      }
-    } by {
-      picks_what_is_asked(topic, found, notes, line)
-    }
-
-    prove are_separate(picked)
-    prove every found in picked { found.subject == subject }
-    findings.append(picked)
+  all = finding.all_disagreements(groups)
+  prove every found in all { is_real_disagreement(found, notes) } by {
+    finding.group_stands_for_all(found, groups[found.subject], notes)
   }
 
-  findings
+  prove every found in all {
+    every line in found.first_line..=found.last_line {
+      topic.picks(found) == is_asked_about(found.subject, notes, topic, line)
+    }
+  } by {
+    picks_what_is_asked(topic, found, notes, line)
+  }
+
+  prove every subject, group in groups { finding.are_all_reported(all, subject, notes) } by {
+    finding.group_has_each_disagreement(group, notes, subject)
+  }
+
+  prove every note in notes { is_warned_of(note, all, notes, topic) }
+
+  all.into_filtered(found => topic.picks(found))
 }
 
 // If the note counts, each of its lines on which takes disagree is in one of the findings.
@@ -183,12 +169,30 @@ fn supporting_notes(notes: [Note], topic: Topic, value: Name?) -> List<Note> {
 
   claim every note in result { result.count_of(note) == notes.count_of(note) }
 
-  var found =
-    notes.filter(note => note.is_circled and topic.matches(note) and allows(value, note.value))
+  var found = notes.filter(note => note.is_circled)
+  found.retain(note => topic.matches(note) and allows(value, note.value))
   found.sort_by(note => (note.scene, note.take_number, note.first_line, note.id.value))
   found
 }
 
 pub spec fn supports(note: Note, topic: Topic, value: Name?) -> Bool {
   note.is_circled and is_on(note, topic) and (value is none or value == note.value)
+}
+
+// The harm to rule out: something that was never printed changes what the editors are told. Takes
+// that aren't circled may have any notes, or none, and every answer is just the same.
+pub proof fn uncircled_notes_change_nothing(
+  notes: [Note],
+  others: [Note],
+  topic: Topic,
+  line: Line,
+  value: Name?,
+) {
+  require identical(notes.filter(note => note.is_circled), others.filter(note => note.is_circled))
+  claim takes_showing(notes, topic, value) == takes_showing(others, topic, value)
+  claim at_line(notes, topic, line) == at_line(others, topic, line)
+  claim disagreements(notes, topic) == disagreements(others, topic)
+
+  prove identical(finding.by_subject(notes), finding.by_subject(others))
+  prove identical(supporting_notes(notes, topic, value), supporting_notes(others, topic, value))
 }

@@ -99,18 +99,41 @@ fn lacks_a_take(values: [Value]) -> Bool {
   )
 }
 
+// Returns each subject's disagreements in turn. `groups` is from `by_subject`.
+pub fn all_disagreements(groups: Map<Subject, List<Note>>) -> List<Finding> {
+  proved require every subject, group in groups {
+    every note in group { note.is_circled and is_about(note, subject) }
+  }
+
+  claim every found in result {
+    groups.has(found.subject) and is_real_disagreement(found, groups[found.subject])
+  }
+
+  claim every subject, group in groups { are_all_reported(result, subject, group) }
+  claim are_separate(result)
+
+  var findings = List<Finding>()
+  for subject, group in groups {
+    invariant are_separate(findings) and every done in findings { not _rest.has(done.subject) }
+    invariant every done, its_notes in groups {
+      _rest.has(done) or are_all_reported(findings, done, its_notes)
+    }
+
+    findings.append(disagreements(subject, group))
+  }
+
+  findings
+}
+
 // Returns each stretch of lines on which takes disagree about the subject, in order. A stretch ends
 // where a value or one of its takes changes.
-pub fn disagreements(subject: Subject, group: [Note]) -> List<Finding> {
+fn disagreements(subject: Subject, group: [Note]) -> List<Finding> {
   proved require every note in group { note.is_circled and is_about(note, subject) }
   claim every found in result {
     found.subject == subject and is_real_disagreement(found, group)
   }
 
-  claim every line: Line {
-    if disagree(group, subject, line) { is_reported(result, subject, line) }
-  }
-
+  claim are_all_reported(result, subject, group)
   claim are_separate(result)
 
   var findings = List<Finding>(), line: Int = 1
@@ -287,6 +310,12 @@ pub spec fn is_real_disagreement(found: Finding, notes: [Note]) -> Bool {
 pub spec fn is_reported(findings: [Finding], subject: Subject, line: Int) -> Bool {
   any found in findings {
     found.subject == subject and found.first_line <= line <= found.last_line
+  }
+}
+
+pub spec fn are_all_reported(findings: [Finding], subject: Subject, notes: [Note]) -> Bool {
+  every line: Line {
+    if disagree(notes, subject, line) { is_reported(findings, subject, line) }
   }
 }
 

@@ -45,25 +45,18 @@ pub proof fn carries_over(
 }
 
 // What's true of a subject's group is true of all the notes.
-pub proof fn group_stands_for_all(
-  findings: [Finding],
-  group: [Note],
-  notes: [Note],
-  subject: Subject,
-) {
-  require is_group(group, notes, subject)
-  require every found in findings {
-    found.subject == subject and is_real_disagreement(found, group)
-  }
+pub proof fn group_stands_for_all(found: Finding, group: [Note], notes: [Note]) {
+  require is_group(group, notes, found.subject), is_real_disagreement(found, group)
+  claim is_real_disagreement(found, notes)
 
-  claim every found in findings { is_real_disagreement(found, notes) }
+  prove every line in found.first_line..=found.last_line { is_exact(found, notes, line) } by {
+    carries_over(found, group, line, notes, line)
+  }
+}
+
+pub proof fn group_has_each_disagreement(group: [Note], notes: [Note], subject: Subject) {
+  require is_group(group, notes, subject)
   claim every line: Line {
     if disagree(notes, subject, line) { disagree(group, subject, line) }
-  }
-
-  prove every found in findings {
-    every line in found.first_line..=found.last_line { is_exact(found, notes, line) }
-  } by {
-    carries_over(found, group, line, notes, line)
   }
 }
