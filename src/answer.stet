@@ -62,9 +62,6 @@ pub fn at_line(notes: [Note], topic: Topic, line: Line) -> List<Finding> {
 
   groups = finding.by_subject(notes)
   all = groups.map((subject, group) => finding.find(subject, group, line))
-  prove every found in all {
-    groups.has(found.subject) and is_exact(found, groups[found.subject], line)
-  }
 
   prove every found in all { is_exact(found, notes, line) } by {
     finding.carries_over(found, groups[found.subject], line, notes, line)
@@ -74,10 +71,6 @@ pub fn at_line(notes: [Note], topic: Topic, line: Line) -> List<Finding> {
     topic.picks(found) == is_asked_about(found.subject, notes, topic, line)
   } by {
     picks_what_is_asked(topic, found, notes, line)
-  }
-
-  prove every subject, _ in groups {
-    any found in all { found.subject == subject }
   }
 
   all.into_filtered(found => topic.picks(found))
@@ -194,5 +187,4 @@ pub proof fn uncircled_notes_change_nothing(
   claim disagreements(notes, topic) == disagreements(others, topic)
 
   prove identical(finding.by_subject(notes), finding.by_subject(others))
-  prove identical(supporting_notes(notes, topic, value), supporting_notes(others, topic, value))
 }

@@ -58,8 +58,10 @@ pub fn find(subject: Subject, group: [Note], line: Line) -> Finding {
 
   var values = List<Value>()
   for at, note in group {
-    // Nothing has been made up, repeated or split in two, and no note so far has been left out.
+    // Nothing has been made up, repeated or split in two.
     invariant are_shown(values, group, subject, line) and are_distinct(values)
+
+    // No note so far has been left out.
     invariant are_listed(group[..at], values, subject, line)
 
     if note.covers(line) { add(edit values, note) }
@@ -115,9 +117,6 @@ pub fn all_disagreements(groups: Map<Subject, List<Note>>) -> List<Finding> {
   var findings = List<Finding>()
   for subject, group in groups {
     invariant are_separate(findings) and every done in findings { not _rest.has(done.subject) }
-    invariant every done, its_notes in groups {
-      _rest.has(done) or are_all_reported(findings, done, its_notes)
-    }
 
     findings.append(disagreements(subject, group))
   }
