@@ -1,0 +1,139 @@
+// Compares every page of a search with a plain filter and sort of the circled notes.
+import json { Json }
+import random { Rng }
+import server/scenarios { TestClient }
+import ./film { Entry, Film, pick }
+import ./main { hired, with_server }
+
+with scenarios
+
+table Condition | text: Str {
+  after_2       | `scene > "2"`
+  before_12a    | `scene < "012a"`
+  from_12       | `scene starts_with "12"`
+  late_take     | `take >= 2`
+  eyeline       | `kind = "eyeline"`
+  anna          | `character = " ANNA"`
+  hat           | `item = "Hat"`
+  held_hat      | `prop = "hat"`
+  no_prop       | `prop = null`
+  open_or_off   | `value in ("open", "OFF")`
+  at_line_2     | `first_line <= 2 and last_line >= 2`
+  by_sue        | `author = "sue"`
+  not_circled   | `not is_circled`
+}
+
+fn prop_of(entry: Entry) -> Text? {
+  if entry.kind == "prop" { entry.item } else { none }
+}
+
+fn Condition.holds(self, entry: Entry) -> Bool {
+  match self {
+    :after_2 | :from_12 => entry.scene != "2"
+    :before_12a => entry.scene != "12A"
+    :late_take => entry.number >= 2
+    :eyeline => entry.kind == "eyeline"
+    :anna => entry.character == "anna"
+    :hat => entry.item == "hat"
+    :held_hat => prop_of(entry) == "hat"
+    :no_prop => prop_of(entry) is none
+    :open_or_off => entry.value == "open" or entry.value == "off"
+    :at_line_2 => entry.first_line <= 2 <= entry.last_line
+    :by_sue => entry.author == "sue"
+    :not_circled => false
+  }
+}
+
+const sort_fields: List<Text> =
+  "scene take kind character item prop value first_line last_line author id".words().map(it => it)
+
+// Text that sorts as the field should. A null is the largest value.
+fn sort_key(entry: Entry, field: Str) -> Text {
+  match field {
+    "scene" => "{film.scenes.find(entry.scene) else panic("no such scene")}"
+    "take" => entry.number.zero_pad(6)
+    "kind" => entry.kind
+    "character" => entry.character
+    "item" => entry.item else "~"
+    "prop" => prop_of(entry) else "~"
+    "value" => entry.value
+    "first_line" => entry.first_line.zero_pad(6)
+    "last_line" => entry.last_line.zero_pad(6)
+    "author" => entry.author
+    "id" => entry.id.zero_pad(6)
+    else => panic("no such field")
+  }
+}
+
+fn in_order(take entries: List<Entry>, sort: [Text]) -> List<Entry> {
+  // The sort is stable, so the key that matters least goes first.
+  for key in reverse sort + ["scene", "take", "first_line", "id"] {
+    field = key.trim_prefix("-")
+    entries.sort_with((a, b) => {
+      if field == key {
+        sort_key(a, field) < sort_key(b, field)
+      } else {
+        sort_key(b, field) < sort_key(a, field)
+      }
+    })
+  }
+
+  entries
+}
+
+data Search is Json { filter: Text, sort: Text, limit: Int, after: Text? = none }
+data Page is Json { items: List<Entry>, next: Text? = none }
+
+fn expect_pages(ed: TestClient, filter: Str, sort: [Text], limit: Int, matches: [Entry]) {
+  var search = Search { filter, sort: sort.join(","), limit }, left = in_order(matches, sort)
+  loop {
+    page = json.decode<Page>(ed.post("/search", json.encode(search)).body)
+    expect (search, page.items) == (search, copy left.first_items(limit))
+    left.remove_range(0, page.items.size)
+    expect (page.next is none) == left.is_empty()
+    search.after = page.next else return
+  }
+}
+
+fn any_sort_key(edit rng: Rng) -> Text { pick(edit rng, ["", "-"]) + pick(edit rng, sort_fields) }
+
+test "each condition and each order gives the pages that a plain list does" {
+  set_time_limit(120s)
+  with_server(() => {
+    var rng = random.new(1), log = Film()
+    ed = hired("ed", "crew")
+    for _ in 0..60 { log.change(edit rng) }
+    log.circle("12", 2, false)
+    circled = log.circled()
+
+    for condition in Condition.all {
+      matches = circled.filter(entry => condition.holds(entry))
+      expect matches.size < circled.size and matches.is_empty() == (condition is :not_circled)
+      expect_pages(ed, condition.text, [], 7, matches)
+    }
+
+    for field in sort_fields {
+      for sign in ["", "-"] { expect_pages(ed, "", ["{sign}{field}"], 3, circled) }
+    }
+  })
+}
+
+test "so do conditions and orders that are combined, as the log changes" (seed: u64) {
+  set_time_limit(120s)
+  with_server(() => {
+    var rng = random.new(seed), log = Film()
+    ed = hired("ed", "crew")
+    for _ in 0..6 {
+      for _ in 0..6 { log.change(edit rng) }
+      [a, b, c] =
+        List.filled_by(3, _ => pick(edit rng, Condition.all)) else panic("there are three")
+      expect_pages(
+        ed,
+        "({a.text}) or ({b.text}) and not ({c.text})",
+        List.filled_by(rng.below(4), _ => any_sort_key(edit rng)),
+        1 + rng.below(5),
+        log.circled().filter(it => a.holds(it) or (b.holds(it) and not c.holds(it))),
+      )
+    }
+  })
+}
