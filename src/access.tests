@@ -43,3 +43,19 @@ test "each route keeps to its roles" {
     read_rows: test_db.rows,
   )
 }
+
+test "a supervisor who is demoted loses the log at once, and can't replay an old reply" {
+  with_server(() => {
+    id = hire("sam", "supervisor")
+    sam = signed_in("sam")
+    _ = put_take(sam, "12", 1, false)
+    retrying = sam.with_header("idempotency-key", "k")
+    expect log(retrying, "12", 1, "eyeline anna door", 1, 9).status() == 201
+    expect signed_in("admin").patch("/crew/{id}", `{"role":"crew"}`).status() == 204
+
+    expect sam.get("/scenes/12/takes/1/notes").status() == 403
+    expect log(retrying, "12", 1, "eyeline anna door", 1, 9).status() == 403
+    expect put_take(sam, "12", 1, true).status() == 403 and sam.delete("/notes/1").status() == 403
+    expect sam.post("/search", `{}`).json_at("items") == "[]"
+  })
+}

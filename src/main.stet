@@ -19,6 +19,13 @@ import ./questions
 import ./takes
 
 fn add_routes(edit router: http.Router<Text>) {
+  // Every other route turns away a caller who isn't signed in, including any that's added later.
+  claim before http.Router.adds(_, route, _) {
+    route.entry is :credential | :maybe_staff | :staff
+      or route.text == "POST /login"
+      or route.text == "GET /healthz"
+  }
+
   crew.add_routes(edit router)
   takes.add_routes(edit router)
   logging.add_routes(edit router)
