@@ -3,6 +3,7 @@
 ## Open questions about the spec
 - **Where does 12AA go?** The spec only shows suffixes of one letter. Longer ones sort as in a dictionary, so 12A < 12AA < 12B, as for a scene put in between those two. A production that goes on from 12Z to 12AA would want shorter suffixes first.
 - **Does a search see takes that aren't circled?** It doesn't, since "only those count". A supervisor reads such a take's notes from the take itself.
+- **May crew tell how many notes the uncircled takes have?** They can estimate it, since notes are numbered in one sequence and the ones that they can't see leave gaps. What those notes say stays hidden. Hiding the count too would take random ids.
 - **Is it a disagreement if takes give one prop to different people?** It is, since that cut would jump. So one name means one prop in a scene, and two glasses need two names.
 - **Does a take disagree by saying nothing?** It doesn't. Only takes with a note on that subject at that line are compared.
 - **May one take have two values at a line?** It may, as when the glass changes hands during the line. Both are reported, and the takes disagree unless each of them has both.
@@ -14,6 +15,9 @@
 4. Scene labels sort by number and then by suffix, so 12 < 12A < 12B < 13, and the order is total and consistent with equality.
 5. Only signed-in crew see anything, and only supervisors and admins change the log.
 6. Each note and each query carries the member who made it.
+7. No reply to a member with the crew role depends on what an uncircled take's notes say.
+8. An answer has only what was asked about, and repeats nothing: not a subject at a line, a stretch, a take under one value, or a take that shows something.
+9. A take's saved label and its saved sort key name the same scene.
 
 ## Other rules
 - One server holds one film, and its whole crew shares it. Nobody signs up by themselves.
@@ -25,6 +29,7 @@
 - A take has to be added before its notes. It's never deleted, and keeps its notes if it loses its circle.
 - A note isn't edited. Any supervisor may delete it and log another.
 - Naming a character in a question picks the findings that they're in, and hides no one else's value in those.
+- Findings are in script order, then props, costumes and eyelines, then by item, character and line. Values are in order of character and value, takes by number, and a take's notes in an answer by first line.
 - The disagreements that come with "which takes show it" ignore the `value` that was asked for.
 - A question that nothing matches gets empty lists, even if there's no such scene.
 - In a search, a scene can only be compared with a label, and not by `contains` or `like`. `scene starts_with "12"` finds 12 and 12A, but not 120. Ties are sorted by scene, take and first line.

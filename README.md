@@ -72,17 +72,27 @@ Lists of takes, notes and queries come in pages: pass `limit`, and a page's `nex
 A `filter` compares `scene`, `take`, `kind`, `character`, `item`, `prop`, `value`, `first_line`, `last_line`, `author` or `id` by `=`, `!=`, `<`, `<=`, `>`, `>=`, `in (…)`, `contains`, `starts_with` or `like`, joined by `and`, `or` and `not`. `prop` is a prop note's item, and null for other notes. A `sort` lists the same fields, with `-` for descending.
 
 ## What's proved
-Given the notes that were read from the database:
+The proofs about answers begin at the notes that were read from the database, and end before the answer is written as JSON.
 - A note on lines a to b covers line n exactly when a ≤ n ≤ b.
-- Each value and take in an answer comes from a note on a circled take that covers those lines.
-- An answer about a line has every subject that was asked about and has a circled note there. It gives all of that subject's values, each with all of its takes, and says whether they disagree.
-- Every line on which circled takes disagree about what was asked is in a reported stretch. Each stretch is a real disagreement on all of its lines, with all of its values and takes.
-- "Which takes show it" lists exactly the matching notes on circled takes, each under its own take.
-- Scene labels sort by number and then suffix, in a total order that's consistent with equality. The keys that the database sorts them by have that same order.
+- Each value and take in an answer comes from a note on a circled take that covers those lines. The answer to each of the three questions is the same, and in the same order, whatever notes the uncircled takes have.
+- An answer about a line has exactly the subjects that have a circled note there on what was asked, once each. It gives all of a subject's values, each once and with each of its takes once, and says whether they disagree.
+- Every line on which circled takes disagree about what was asked is in a reported stretch. On all of its lines, each stretch is a real disagreement about what was asked, with all of its values and takes, once each.
+- A subject's stretches are in the order of their lines and never overlap. Two that touch never have the same list of values and takes.
+- "Which takes show it" lists exactly the matching notes on circled takes, each under its own take. It lists no take twice, and repeats no note.
+
+These are proved too:
+- Scene labels sort by number and then suffix, in a total order that's consistent with equality. The keys that the database sorts them by have that same order, and a label's text reads back as that label.
+- Every route but `POST /login` and `GET /healthz` requires a signed-in caller. The server library is trusted to enforce that.
+
+## What's checked at run time
+The database refuses these writes, whichever program sends them:
+- A take whose label and sort key name different scenes, or whose label isn't in its one standard spelling.
+- A note whose first line is after its last, and a note or a query that has no member.
 
 ## What's only tested
-- Reading the right notes from the database, and writing answers as JSON. Both are also compared with a plain model.
-- That answers about a line or about disagreements leave out other subjects, that they're in script order, and that neighboring stretches are joined.
-- Search, including that it only sees circled takes.
-- Reading scene labels, and matching names whatever their case or spacing.
-- Sign-in, roles, and that each note and query carries its member.
+- Reading the right notes from the database, writing answers as JSON, and the order of subjects, values and takes. Whole replies are compared with a plain model of three scenes, as notes are logged and deleted and circles change, and with each way to narrow a question (src/model.tests).
+- Search. Its filters, orders and pages are compared with that model too (src/search_model.tests).
+- That a crew member's whole reply to a search or a question, including its cursor or its refusal, is the same whatever the uncircled takes' notes say (src/uncircled.tests). How long a reply takes isn't compared.
+- That an answer is about one moment, even while the log is changing.
+- Reading a scene label in another spelling, such as 012a, and matching names whatever their case or spacing.
+- Sign-in, roles, that each note and query carries the right member, and that a query which can't be saved isn't answered.

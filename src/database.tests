@@ -9,7 +9,7 @@ import ./scene { Label }
 with scenarios
 
 // Sends a write as another program might. Returns the database's code if it's refused.
-fn refusal(write: Sql) -> Text? {
+pub fn refusal(write: Sql) -> Text? {
   with db.Pool = db.new_pool(), Db = test_db.of_scene() {
     _ = db.execute(db.unchecked(write)) catch e { return "{e.code}" }
   }

@@ -1,5 +1,6 @@
 import tasks
 import server/scenarios
+import ./database
 import ./main { column, hired, signed_in, with_server }
 
 with scenarios
@@ -36,5 +37,22 @@ test "members who ask at once each see their own query, and an admin sees them a
 
     expect column(signed_in("admin").get("/queries"), "items", "asked_by").sorted()
       == ["ed", "flo", "sam"]
+  })
+}
+
+test "a query that can't be saved isn't answered" {
+  with_server(() => {
+    sam = main.shoot_film()
+    scenarios.allow_wrong_statements()  // With its table gone, saving a query has to fail.
+    expect database.refusal("alter table query rename to gone") is none
+    for (path, body) in [
+      ("/questions/line", `{"scene":"12A","line":42}`),
+      ("/questions/takes", `{}`),
+      ("/questions/disagreements", `{}`),
+      ("/search", `{}`),
+    ] {
+      reply = sam.post(path, body)
+      expect reply.status() == 500 and not reply.contains("glass")
+    }
   })
 }

@@ -1,3 +1,4 @@
+import tasks
 import server/scenarios { TestClient }
 import ./main { column, hired, log, put_take, shoot_film, with_server }
 
@@ -147,5 +148,27 @@ test "which takes show the jacket buttoned" {
     expect column(ed.post("/questions/takes", `{"scene":"12A","kind":"prop"}`), "takes", "take")
       == ["1", "2", "4"]
     expect ed.post("/questions/takes", `{"value":"both"}`).int_at("takes.size") == 0
+  })
+}
+
+test "an answer is about one moment, even while a supervisor changes the log" {
+  with_server(() => {
+    (sam, ed) = (shoot_film(), hired("ed", "crew"))
+    answers = simulate(only: [], () => tasks.map_index(3, i => {
+      if i > 0 { return glass_at(ed, 42) + glass_at(ed, 42) }
+
+      // This note is never on a circled take, so only an answer that mixed two moments could have
+      // it.
+      expect put_take(sam, "12A", 2, false).status() == 200
+      expect log(sam, "12A", 2, "prop anna glass neither", 42, 42).status() == 201
+      glass_at(sam, 42)
+    }))
+
+    before: Text = "12A glass 42-42 DISAGREE: anna left [1, 4], anna right [2]"
+    after: Text = "12A glass 42-42: anna left [1, 4]"
+    expect answers[0] == [after]
+    for seen in answers[1..] {
+      expect seen == [before, before] or seen == [before, after] or seen == [after, after]
+    }
   })
 }
