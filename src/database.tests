@@ -81,3 +81,16 @@ test "takes that were saved before that check are kept" {
     ) == [["t"]]
   })
 }
+
+test "a note can't be saved with its lines backward, nor a note or a query with no member" {
+  with_server(() => {
+    sam = main.shoot_film()
+    expect sam.post("/search", `{}`).status() == 200
+    (null_violation, key_violation) = ("23502", "23503")
+    expect refusal("update note set first_line = last_line + 1") == check_violation
+    expect refusal("update note set author_id = null") == null_violation
+    expect refusal("update note set author_id = 'nobody'") == key_violation
+    expect refusal("update query set member_id = null") == null_violation
+    expect refusal("update query set member_id = 'nobody'") == key_violation
+  })
+}
