@@ -117,6 +117,31 @@ test "every stretch on which circled takes disagree is reported, in script order
   })
 }
 
+test "how a name was typed neither hides a disagreement nor makes one up" {
+  (plain, typed) = each(
+    ("anna's glass", "Anna\u{2019}s glass"),  // A tablet curls its apostrophes.
+    ("t-shirt", "T\u{2011}shirt"),
+    ("champagne", "cham\u{ad}pagne"),  // Text that's pasted from a script may have these.
+    ("glass", "glass\u{200b}"),
+  )
+
+  with_server(() => {
+    sam = hired("sam", "supervisor")
+    for (number, name, hand) in [(1, plain, "left"), (2, typed, "right")] {
+      _ = put_take(sam, "12", number, true)
+      for (kind, item, value) in [("prop", name, hand), ("costume", "hat", name)] {
+        note = json.object().put("kind", kind).put("character", "anna").put("item", item)
+        body = note.put("value", value).put("first_line", 1).put("last_line", 9).finish()
+        expect sam.post("/scenes/12/takes/{number}/notes", body).status() == 201
+      }
+    }
+
+    jump: Text = "12 {plain} 1-9 DISAGREE: anna left [1], anna right [2]"
+    expect jumps(sam, `{}`) == [jump]
+    expect jumps(sam, json.object().put("item", typed).finish()) == [jump]
+  })
+}
+
 test "a stretch ends where its takes change, and not just where a note does" {
   with_server(() => {
     sam = shoot_film()
