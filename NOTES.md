@@ -18,12 +18,13 @@
 7. No reply to a member with the crew role depends on what an uncircled take's notes say.
 8. An answer has only what was asked about, and repeats nothing: not a subject at a line, a stretch, a take under one value, or a take that shows something.
 9. A take's saved label and its saved sort key name the same scene.
+10. A name's case, spacing, invisible characters and style of quote or dash never hide a disagreement, or make one up.
 
 ## Other rules
 - One server holds one film, and its whole crew shares it. Nobody signs up by themselves.
 - An admin sets a member's first password and can replace it, so an admin could sign in as that member. Only the first admin can change another admin.
 - Members are disabled and never removed. Their notes still count.
-- Characters, items and values are kept in lower case, with single spaces, and have 1 to 200 characters. Accents count. Different words are different values, so "open" disagrees with "unbuttoned".
+- Characters, items and values are kept in lower case, with single spaces, and have 1 to 200 characters. Invisible characters are dropped, and curly quotes, apostrophes and dashes become plain ones. Accents count. Different words are different values, so "open" disagrees with "unbuttoned".
 - A scene label is a number up to 999,999 and up to 8 letters from A to Z. Case and leading zeros don't count. A label with a prefix, such as A12, is refused.
 - Lines and takes are numbered from 1 to 999,999. 12 and 12A are different scenes, and their takes are never compared.
 - A take has to be added before its notes. It's never deleted, and keeps its notes if it loses its circle.

@@ -73,5 +73,29 @@ pub Migrations is db.Schema {
     ).ignorable(),
     db.step("validate_scene_key", "alter table take validate constraint scene_matches_key")
       .ignorable(),
+    // Gives older notes the spelling of `name.fold`, or they wouldn't be compared with newer ones.
+    // A name that's wholly invisible has no such spelling, and is left as it is.
+    db.step(
+      "respell_names",
+      """
+        create function respelled(name text) returns text language plpgsql strict as $$
+        declare
+          plain text := name;
+        begin
+          plain := regexp_replace(plain, '[\\u00ad\\u034f\\u115f\\u1160\\u17b4\\u17b5\\u180b-\\u180f'
+            '\\u200b-\\u200d\\u2060-\\u206f\\u3164\\ufe00-\\ufe0f\\ufeff\\uffa0\\ufff0-\\ufff8'
+            '\\U0001bca0-\\U0001bca3\\U0001d173-\\U0001d17a\\U000e0000-\\U000e0fff]', '', 'g');
+          plain := normalize(trim(regexp_replace(plain, ' +', ' ', 'g')), nfc);
+          plain := regexp_replace(plain, '[\\u2018-\\u201b\\u02bc\\u2032]', '''', 'g');
+          plain := regexp_replace(plain, '[\\u201c-\\u201f\\u2033]', '"', 'g');
+          plain := regexp_replace(plain, '[\\u2010-\\u2015\\u2212]', '-', 'g');
+          return coalesce(nullif(plain, ''), name);
+        end $$;
+        update note
+        set character = respelled(character), item = respelled(item), value = respelled(value)
+        where concat(character, item, value) ~ '[^ -~]';
+        drop function respelled
+        """,
+    ),
   ]
 }

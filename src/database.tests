@@ -1,9 +1,12 @@
 // What the database itself refuses. No route sends these statements, so the tests send their own.
+import random
 import sql
+import unicode
 import server/db { Db }
 import server/scenarios
 import server/test_db
 import ./main { column, hired, put_take, with_server }
+import ./name
 import ./scene { Label }
 
 with scenarios
@@ -79,6 +82,36 @@ test "takes that were saved before that check are kept" {
     expect test_db.rows(
       "select convalidated from pg_constraint where conname = 'scene_matches_key'"
     ) == [["t"]]
+  })
+}
+
+test "names that an older build saved get the spelling that they'd have today" {
+  var rng = random.new(1)
+  var names = List.filled_by(300, _ => name.draw(edit rng))
+  for run in name.invisible_runs() {
+    for char in run { names.push(("wine glass", "{char} wine {char} gl{char}ass")) }
+  }
+
+  // That build folded case and spaces, and refused what's unsafe to print.
+  for edit (_, old) in names { old = unicode.name_key(unicode.words(old).join(" ")) }
+  names.retain(((_, old)) => not old.char_list().any(char => char.is_unsafe_to_print()))
+  names.push(("\u{200b}", "\u{200b}"))
+
+  olds = names.map(it => it.1)
+  old_notes: [Sql] = [
+    "insert into st_member (id, name, login_name, stamp) values ('m1', 'sam', 'sam', '')",
+    "insert into take values (1, '12', '000012', 1, true)",
+    """
+      insert into note (take_id, author_id, kind, character, item, value, first_line, last_line)
+      select 1, 'm1', 'costume', name, name, name, line, line
+      from unnest({olds}::text[]) with ordinality as names (name, line)
+      """,
+  ]
+
+  test_db.run(main.main, Migrations.steps[..9], inserts: old_notes, () => {
+    rows = test_db.rows("select character, item, value from note order by first_line")
+    expect rows.size == names.size
+    for i, (saved, old) in names { expect (old, rows[i]) == (old, List.filled(3, some(saved))) }
   })
 }
 

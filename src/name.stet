@@ -24,12 +24,30 @@ pub fn parse(text: Str) -> Name? {
   Name { key }
 }
 
-// Returns the text in lower case, with one space between words.
+// Returns the text in lower case, with one space between words, plain punctuation and nothing
+// invisible. Notes are saved in this spelling, so a change to it needs a migration.
 pub fn fold(text: Str) -> Text {
-  var spaced = ""
+  var visible = ""
   for char in text.chars {
-    spaced.push_char(if char.is_space() { ' ' } else { char })
+    if unicode.is_default_ignorable(char) { continue }
+    visible.push_char(if char.is_space() { ' ' } else { char })
   }
 
-  unicode.name_key(spaced.words().list().join(" "))
+  // Punctuation comes last, since folding a letter's case can add an apostrophe.
+  var key = ""
+  for char in unicode.name_key(visible.words().list().join(" ")).chars {
+    key.push_char(plain_form(char))
+  }
+
+  key
+}
+
+// Tablets and word processors put these in place of the apostrophe, quote or hyphen that was typed.
+fn plain_form(char: Char) -> Char {
+  match char {
+    '\u{2018}'..='\u{201b}' | '\u{2bc}' | '\u{2032}' => '\''
+    '\u{201c}'..='\u{201f}' | '\u{2033}' => '"'
+    '\u{2010}'..='\u{2015}' | '\u{2212}' => '-'
+    else => char
+  }
 }

@@ -39,7 +39,7 @@ const spellings: List<(Text, List<Text>)> = [
 ]
 
 // Each character that Unicode says isn't drawn, in runs of neighbours.
-fn invisible_runs() -> List<List<Char>> {
+pub fn invisible_runs() -> List<List<Char>> {
   ranges = unicode.property_ranges("Default_Ignorable_Code_Point") else panic("Unicode has it")
   List.filled_by(ranges.size / 2, i => {
     (first, last) = (ranges[2 * i], ranges[2 * i + 1])
@@ -48,7 +48,7 @@ fn invisible_runs() -> List<List<Char>> {
 }
 
 // Draws a name. Returns how it should be saved, and one of the ways to type it.
-fn draw(edit rng: random.Rng) -> (Text, Text) {
+pub fn draw(edit rng: random.Rng) -> (Text, Text) {
   invisible = invisible_runs()
   var saved = "", typed = ""
   for _ in 0..=rng.below(8) {
