@@ -41,7 +41,18 @@ pub fn column(reply: Reply, list: Str, field: Str) -> List<Text> {
 // `what` is a kind, a character, an item unless it's an eyeline, and a value, as in
 // "prop anna glass left".
 pub fn log(client: TestClient, scene: Str, number: Int, what: Str, first: Int, last: Int) -> Reply {
-  words = what.words().list()
+  log_words(client, scene, number, what.words().list(), first, last)
+}
+
+// The same, for names that may have spaces.
+pub fn log_words(
+  client: TestClient,
+  scene: Str,
+  number: Int,
+  words: [Str],
+  first: Int,
+  last: Int,
+) -> Reply {
   var body = json.object().put("kind", words[0]).put("character", words[1])
   if words.size == 4 { body = body.put("item", words[2]) }
   body = body.put("value", words[words.size - 1]).put("first_line", first).put("last_line", last)

@@ -129,10 +129,8 @@ test "how a name was typed neither hides a disagreement nor makes one up" {
     sam = hired("sam", "supervisor")
     for (number, name, hand) in [(1, plain, "left"), (2, typed, "right")] {
       _ = put_take(sam, "12", number, true)
-      for (kind, item, value) in [("prop", name, hand), ("costume", "hat", name)] {
-        note = json.object().put("kind", kind).put("character", "anna").put("item", item)
-        body = note.put("value", value).put("first_line", 1).put("last_line", 9).finish()
-        expect sam.post("/scenes/12/takes/{number}/notes", body).status() == 201
+      for words in [["prop", "anna", name, hand], ["costume", "anna", "hat", name]] {
+        expect main.log_words(sam, "12", number, words, 1, 9).status() == 201
       }
     }
 

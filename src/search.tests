@@ -28,6 +28,20 @@ test "crew search and sort notes by scene, character and prop" {
   })
 }
 
+test "a space at the end of a search's text still has to match" {
+  with_server(() => {
+    sam = hired("sam", "supervisor")
+    _ = put_take(sam, "12", 1, true)
+    for (character, item) in [("Ann Lee", "red hat"), ("Annabel", "hatchet")] {
+      expect main.log_words(sam, "12", 1, ["prop", character, item, "left"], 1, 9).status() == 201
+    }
+
+    expect found(sam, `character starts_with "Ann "`, "", "character") == "ann lee"
+    expect found(sam, `prop contains " hat"`, "", "item") == "red hat"
+    expect found(sam, `not prop contains " "`, "", "item") == "hatchet"
+  })
+}
+
 test "no filter reaches a take that isn't circled" {
   with_server(() => {
     sam = shoot_film()
