@@ -137,3 +137,46 @@ test "so do conditions and orders that are combined, as the log changes" (seed: 
     }
   })
 }
+
+// ## Parts of names
+
+// Names that differ only in where their words end.
+const names: List<Text> = ["a", "ab", "a b", "b a", "ba b", "a b a"]
+
+fn is_match(name: Str, comparison: Str, part: Str) -> Bool {
+  match comparison {
+    "contains" => name.contains(part)
+    "starts_with" => name.starts_with(part)
+    "like" => name.ends_with(part)  // The pattern begins with a %.
+    "=" => name == part.trim()
+    ">=" => name >= part.trim()
+    else => panic("no such comparison")
+  }
+}
+
+test "any part of a name, however it's typed, finds just the names that have it" {
+  set_time_limit(120s)
+  with_server(() => {
+    sam = hired("sam", "supervisor")
+    _ = main.put_take(sam, "12", 1, true)
+    for name in names {
+      for words in [["prop", name, name, "left"], ["costume", name, name, name]] {
+        expect main.log_words(sam, "12", 1, words, 1, 9).status() == 201
+      }
+    }
+
+    for part in ["", " ", "a", " a", "a ", " b ", "ab", "a b", "a b ", " b a", "b a"] {
+      typed = part.upper_ascii().replace(" ", "\u{a0} \u{200b}")
+      for comparison in ["contains", "starts_with", "like", "=", ">="] {
+        text = if comparison == "like" { "%{typed}" } else { typed }
+        matches = names.filter(name => is_match(name, comparison, part))
+        for field in ["character", "item", "prop", "value"] {
+          kind = if field == "prop" { "prop" } else { "costume" }
+          filter = "kind = '{kind}' and {field} {comparison} '{text}'"
+          reply = sam.post("/search", json.object().put("filter", filter).finish())
+          expect (filter, main.column(reply, "items", "item")) == (filter, matches)
+        }
+      }
+    }
+  })
+}
