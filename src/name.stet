@@ -42,6 +42,10 @@ pub fn fold(text: Str) -> Text {
   key
 }
 
+// Like `fold`, for text that's looked for inside a name. There a space at either end counts, so the
+// dots keep it from being trimmed.
+pub fn fold_part(text: Str) -> Text { fold(".{text}.").trim_prefix(".").trim_suffix(".") }
+
 // Tablets and word processors put these in place of the apostrophe, quote or hyphen that was typed.
 fn plain_form(char: Char) -> Char {
   match char {

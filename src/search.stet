@@ -9,8 +9,9 @@ import ./scene
 
 // Whatever `sort` leaves tied is in script order.
 pub fn query(notes: sql.Rows<FullNote>, conditions: Str, sort: Str) -> db_query.Query {
-  filter = if conditions.is_blank() { filters.everything() } else { filters.parse(conditions) }
+  var filter = if conditions.is_blank() { filters.everything() } else { filters.parse(conditions) }
   check_scenes(filter)
+  fold_names(edit filter)
   order = filters.parse_sort(sort) + filters.parse_sort("scene,take,first_line")
   db_query.build("notes", filter, order, _ => describe(notes))
 }
@@ -25,10 +26,10 @@ fn describe(notes: sql.Rows<FullNote>) -> db_query.Table {
       column("take_number", :int),  // A Note is read by its fields' own names.
       column("is_circled", :bool),
       column("kind", :text),
-      column<FullNote>("character", :text).compared_by(column("character", :text), name_key),
-      column<FullNote>("item", :text).compared_by(column("item", :text), name_key),
-      column<FullNote>("prop", :text).compared_by(column("prop", :text), name_key),
-      column<FullNote>("value", :text).compared_by(column("value", :text), name_key),
+      column("character", :text),
+      column("item", :text),
+      column("prop", :text),
+      column("value", :text),
       column("first_line", :int),
       column("last_line", :int),
       column("author", :text),
@@ -37,8 +38,33 @@ fn describe(notes: sql.Rows<FullNote>) -> db_query.Table {
   )
 }
 
-fn name_key(value: filters.Value) -> filters.Value {
-  if value is :text(text) { :text(name.fold(text)) } else { value }
+// Spells each text that's compared with a name as names are saved. `compared_by` can't do this,
+// since it doesn't say whether a text is a whole name or a part of one.
+fn fold_names(edit filter: Filter) {
+  match edit filter {
+    :all_of(parts) | :any_of(parts) | :none_of(parts) => for edit part in parts {
+      fold_names(edit part)
+    }
+    :compare(left, comparison, right) => {
+      is_part = comparison is :contains | :starts_with | :like
+      if is_name(left) and edit right is :value(value) { fold_text(edit value, is_part) }
+      if is_name(right) and edit left is :value(value) { fold_text(edit value, is_part) }
+    }
+    :one_of(operand, values) => if is_name(operand) {
+      for edit value in values { fold_text(edit value, is_part: false) }
+    }
+    :is_null(_) | :exists(_, _) => {}
+  }
+}
+
+fn is_name(operand: Operand) -> Bool {
+  operand is :field(field) and field.text is "character" | "item" | "prop" | "value"
+}
+
+fn fold_text(edit value: filters.Value, is_part: Bool) {
+  if edit value is :text(text) {
+    text = if is_part { name.fold_part(text) } else { name.fold(text) }
+  }
 }
 
 fn scene_key(value: filters.Value) -> filters.Value {

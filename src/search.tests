@@ -21,6 +21,7 @@ test "crew search and sort notes by scene, character and prop" {
     expect found(ed, `prop = " Glass"`, "character,-take", "take") == "4 2 1 1"
     expect found(ed, `prop != null`, "-prop", "item") == "éclair glass glass glass glass"
     expect found(ed, `prop starts_with "ÉCL"`, "", "value") == "both"
+    expect found(ed, `"ÉCLAIR " = prop`, "", "value") == "both"
     expect found(ed, `prop = "jacket"`, "", "id") == ""
     expect found(ed, `item = "jacket" and first_line <= 60 and last_line >= 60`, "", "value")
       == "buttoned open"
