@@ -43,6 +43,22 @@ test "a space at the end of a search's text still has to match" {
   })
 }
 
+test "an author or a kind is found in any case, and authors sort as other names do" {
+  with_server(() => {
+    for author in ["Zoé", "bob"] {
+      supervisor = hired(author, "supervisor")
+      _ = put_take(supervisor, "12", 1, true)
+      expect log(supervisor, "12", 1, "prop anna glass left", 1, 9).status() == 201
+    }
+
+    ed = hired("ed", "crew")
+    expect found(ed, `author = "zoé"`, "", "author") == "Zoé"
+    expect found(ed, `author != "BOB"`, "", "author") == "Zoé"
+    expect found(ed, `author contains "É"`, "", "author") == "Zoé"
+    expect found(ed, `kind = "Prop"`, "author", "author") == "bob Zoé"
+  })
+}
+
 test "no filter reaches a take that isn't circled" {
   with_server(() => {
     sam = shoot_film()
