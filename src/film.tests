@@ -55,7 +55,7 @@ pub type Film {
 pub fn Film.new() -> Film {
   supervisors: List<(Text, TestClient)> = [
     ("sam", main.hired("sam", "supervisor")),
-    ("sue", main.hired("sue", "supervisor")),
+    ("Sue", main.hired("Sue", "supervisor")),  // By their bytes, she would come first.
   ]
   var film = Film { supervisors }
   for scene in reverse scenes {

@@ -12,7 +12,7 @@ table Condition | text: Str {
   before_12a    | `scene < "012a"`
   from_12       | `scene starts_with "12"`
   late_take     | `take >= 2`
-  eyeline       | `kind = "eyeline"`
+  eyeline       | `kind = "Eyeline"`
   anna          | `character = " ANNA"`
   hat           | `item = "Hat"`
   held_hat      | `prop = "hat"`
@@ -39,7 +39,7 @@ fn Condition.holds(self, entry: Entry) -> Bool {
     :no_prop => prop_of(entry) is none
     :open_or_off => entry.value == "open" or entry.value == "off"
     :at_line_2 => entry.first_line <= 2 <= entry.last_line
-    :by_sue => entry.author == "sue"
+    :by_sue => entry.author == "Sue"
     :not_circled => false
   }
 }
@@ -59,7 +59,7 @@ fn sort_key(entry: Entry, field: Str) -> Text {
     "value" => entry.value
     "first_line" => entry.first_line.zero_pad(6)
     "last_line" => entry.last_line.zero_pad(6)
-    "author" => entry.author
+    "author" => entry.author.lower_ascii()
     "id" => entry.id.zero_pad(6)
     else => panic("no such field")
   }
@@ -157,11 +157,12 @@ fn is_match(name: Str, comparison: Str, part: Str) -> Bool {
 test "any part of a name, however it's typed, finds just the names that have it" {
   set_time_limit(120s)
   with_server(() => {
-    sam = hired("sam", "supervisor")
-    _ = main.put_take(sam, "12", 1, true)
+    ed = hired("ed", "crew")
     for name in names {
+      author = hired(name.replace("b", "B"), "supervisor")
+      _ = main.put_take(author, "12", 1, true)
       for words in [["prop", name, name, "left"], ["costume", name, name, name]] {
-        expect main.log_words(sam, "12", 1, words, 1, 9).status() == 201
+        expect main.log_words(author, "12", 1, words, 1, 9).status() == 201
       }
     }
 
@@ -170,10 +171,10 @@ test "any part of a name, however it's typed, finds just the names that have it"
       for comparison in ["contains", "starts_with", "like", "=", ">="] {
         text = if comparison == "like" { "%{typed}" } else { typed }
         matches = names.filter(name => is_match(name, comparison, part))
-        for field in ["character", "item", "prop", "value"] {
+        for field in ["character", "item", "prop", "value", "author"] {
           kind = if field == "prop" { "prop" } else { "costume" }
           filter = "kind = '{kind}' and {field} {comparison} '{text}'"
-          reply = sam.post("/search", json.object().put("filter", filter).finish())
+          reply = ed.post("/search", json.object().put("filter", filter).finish())
           expect (filter, main.column(reply, "items", "item")) == (filter, matches)
         }
       }
