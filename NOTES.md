@@ -34,5 +34,6 @@
 - The disagreements that come with "which takes show it" ignore the `value` that was asked for.
 - A question that nothing matches gets empty lists, even if there's no such scene.
 - In a search, a scene can only be compared with a label, and not by `contains` or `like`. `scene starts_with "12"` finds 12 and 12A, but not 120. Ties are sorted by scene, take and first line.
+- A search matches and sorts authors and kinds as it does other names, so their case doesn't count.
 - With `contains`, `starts_with` and `like`, a space at either end of the text counts, so `starts_with "ann "` finds Ann Lee and not Annabel.
 - Each query that's answered is saved, with no quota or expiry. One that's refused isn't saved.

@@ -3,6 +3,7 @@ import error
 import filters { Comparison, Filter, Operand }
 import sql
 import server/db_query { column }
+import server/members_sql
 import ./access { FullNote }
 import ./name
 import ./scene
@@ -13,15 +14,28 @@ pub fn query(notes: sql.Rows<FullNote>, conditions: Str, sort: Str) -> db_query.
   check_scenes(filter)
   fold_names(edit filter)
   order = filters.parse_sort(sort) + filters.parse_sort("scene,take,first_line")
-  db_query.build("notes", filter, order, _ => describe(notes))
+  keyed = with_author_keys(notes)
+  db_query.build("notes", filter, order, _ => describe(keyed))
 }
 
-fn describe(notes: sql.Rows<FullNote>) -> db_query.Table {
+data KeyedNote is sql.Row { full: FullNote, author_key: Text? }
+
+// A member's name is saved as it was typed, and the database can't fold it as `name.fold` does.
+fn with_author_keys(notes: sql.Rows<FullNote>) -> sql.Rows<KeyedNote> {
+  authors = members_sql.list().items.map(member => member.name)
+  keys = authors.map(author => name.fold(author))
+  """
+    select * from {notes} found
+    left join unnest({authors}::text[], {keys}::text[]) as keys (author, author_key) using (author)
+    """
+}
+
+fn describe(notes: sql.Rows<KeyedNote>) -> db_query.Table {
   db_query.table(
     notes,
     fields: [
       column("id", :int),
-      column<FullNote>("scene", :text).compared_by(column("scene_key", :text), scene_key),
+      column<KeyedNote>("scene", :text).compared_by(column("scene_key", :text), scene_key),
       column("take_number", :int, named: "take"),
       column("take_number", :int),  // A Note is read by its fields' own names.
       column("is_circled", :bool),
@@ -32,11 +46,13 @@ fn describe(notes: sql.Rows<FullNote>) -> db_query.Table {
       column("value", :text),
       column("first_line", :int),
       column("last_line", :int),
-      column("author", :text),
+      column<KeyedNote>("author", :text).compared_by(column("author_key", :text), already_folded),
     ],
     rule: filters.everything(),  // `notes` has only what the member may see.
   )
 }
+
+fn already_folded(value: filters.Value) -> filters.Value { value }
 
 // Spells each text that's compared with a name as names are saved. `compared_by` can't do this,
 // since it doesn't say whether a text is a whole name or a part of one.
@@ -58,7 +74,8 @@ fn fold_names(edit filter: Filter) {
 }
 
 fn is_name(operand: Operand) -> Bool {
-  operand is :field(field) and field.text is "character" | "item" | "prop" | "value"
+  operand is :field(field)
+    and field.text is "kind" | "character" | "item" | "prop" | "value" | "author"
 }
 
 fn fold_text(edit value: filters.Value, is_part: Bool) {
