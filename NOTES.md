@@ -6,7 +6,10 @@
 - **May crew tell how many notes the uncircled takes have?** They can estimate it, since notes are numbered in one sequence and the ones that they can't see leave gaps. What those notes say stays hidden. Hiding the count too would take random ids.
 - **Is it a disagreement if takes give one prop to different people?** It is, since that cut would jump. So one name means one prop in a scene, and two glasses need two names.
 - **Does a take disagree by saying nothing?** It doesn't. Only takes with a note on that subject at that line are compared.
-- **May one take have two values at a line?** It may, as when the glass changes hands during the line. Both are reported, and the takes disagree unless each of them has both.
+- **May one take have two values at a line?** It may, as when the glass changes hands during the line. Both are reported, and the takes disagree unless each of them has both. A note doesn't say which came first, so left-then-right on one line agrees with right-then-left on that line.
+- **Which other spellings are one name?** Only those in rule 10. Full-width letters, a Cyrillic letter that looks like a Latin one, and Turkish capitals (IŞIK and Işık) make different names, whose takes aren't compared. Names sort by their bytes, so Émile comes after Zoe. Doing better takes the production's language.
+- **What if the first admin leaves, or their password leaks?** Nobody can disable them or replace their password, not even an admin who is added later by `ADMIN_NAME`. It takes a change in the database. The alternative is a command for whoever runs the server.
+- **Does a whole film ever have 400,000 circled notes?** It's assumed not to. A question about all of them fails, and has to be asked by scene or by item. The alternative is to answer in pages.
 
 ## Rules that must always hold
 1. An answer never draws on a take that isn't circled.

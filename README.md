@@ -72,7 +72,7 @@ Lists of takes, notes and queries come in pages: pass `limit`, and a page's `nex
 A `filter` compares `scene`, `take`, `kind`, `character`, `item`, `prop`, `value`, `first_line`, `last_line`, `author` or `id` by `=`, `!=`, `<`, `<=`, `>`, `>=`, `in (…)`, `contains`, `starts_with` or `like`, joined by `and`, `or` and `not`. `prop` is a prop note's item, and null for other notes. A `sort` lists the same fields, with `-` for descending.
 
 ## What's proved
-The proofs about answers begin at the notes that were read from the database, and end before the answer is written as JSON.
+The proofs about answers begin at the notes that were read from the database, and end before the answer is written as JSON. They take two names to be the same only if they were saved in the same spelling.
 - A note on lines a to b covers line n exactly when a ≤ n ≤ b.
 - Each value and take in an answer comes from a note on a circled take that covers those lines. The answer to each of the three questions is the same, and in the same order, whatever notes the uncircled takes have.
 - An answer about a line has exactly the subjects that have a circled note there on what was asked, once each. It gives all of a subject's values, each once and with each of its takes once, and says whether they disagree.
@@ -94,5 +94,6 @@ The database refuses these writes, whichever program sends them:
 - Search. Its filters, orders and pages are compared with that model too (src/search_model.tests).
 - That a crew member's whole reply to a search or a question, including its cursor or its refusal, is the same whatever the uncircled takes' notes say (src/uncircled.tests). How long a reply takes isn't compared.
 - That an answer is about one moment, even while the log is changing.
-- Reading a scene label in another spelling, such as 012a, and matching names whatever their case or spacing.
+- Reading a scene label in another spelling, such as 012a.
+- Saving and matching a name in one spelling, whatever its case, spacing, invisible characters or style of quote or dash (src/name.tests).
 - Sign-in, roles, that each note and query carries the right member, and that a query which can't be saved isn't answered.
