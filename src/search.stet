@@ -57,8 +57,11 @@ fn already_folded(value: filters.Value) -> filters.Value { value }
 // Spells each text that's compared with a name as names are saved. `compared_by` can't do this,
 // since it doesn't say whether a text is a whole name or a part of one.
 fn fold_names(edit filter: Filter) {
+  claim terminates
+
   match edit filter {
     :all_of(parts) | :any_of(parts) | :none_of(parts) => for edit part in parts {
+      // allow(deep-input): the parser limits how deeply a filter is nested.
       fold_names(edit part)
     }
     :compare(left, comparison, right) => {
