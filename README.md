@@ -67,9 +67,19 @@ The roles are `crew`, `supervisor` and `admin`, and each may do all that the one
 | Admin | `PATCH /crew/:id` | [role, is_disabled] | Changes a member |
 | Admin | `PUT /crew/:id/password` | password | Replaces a forgotten password |
 
-Lists of takes, notes and queries come in pages: pass `limit`, and a page's `next` as `after`. An answer to a question is never cut short. One about a whole film of 180,000 notes takes about 2 seconds. One that needs over 256 MB fails with 500, as it does at 400,000 notes, or with thousands of different values for one subject at once. Ask about a scene or an item instead.
+Lists of takes, notes and queries come in pages: pass `limit`, and a page's `next` as `after`. An answer to a question is never cut short.
 
 A `filter` compares `scene`, `take`, `kind`, `character`, `item`, `prop`, `value`, `first_line`, `last_line`, `author` or `id` by `=`, `!=`, `<`, `<=`, `>`, `>=`, `in (…)`, `contains`, `starts_with` or `like`, joined by `and`, `or` and `not`. `prop` is a prop note's item, and null for other notes. A `sort` lists the same fields, with `-` for descending.
+
+## Limits
+- **The first admin is permanent.** Nobody else can disable them or replace their password, not even an admin who is added later by `ADMIN_NAME`. If they leave, or their password is lost, it takes a change in the database.
+- **Notes have no order within a line.** If the glass goes from left to right during a line in one take, and from right to left in another, both have both values there, and they're said to agree.
+- **Only what's logged is compared.** A take with no note on a subject at a line disagrees with nothing there.
+- **One name means one prop in a scene.** Takes that give it to different people disagree, so two glasses need two names.
+- **Some spellings make different names,** whose takes aren't compared: full-width letters, a Cyrillic letter that looks like a Latin one, and Turkish capitals (IŞIK and Işık). Names sort by their bytes, so Émile comes after Zoe.
+- **Suffixes sort as in a dictionary,** so 12AA comes between 12A and 12B, and not after 12Z.
+- **A search only sees circled takes.** A supervisor reads another take's notes from the take itself. Crew can't read those, but can estimate how many there are from the gaps in notes' ids.
+- **An answer has to fit in 256 MB.** One about a whole film of 180,000 notes takes about 2 seconds. It fails with 500 at 400,000 notes, or with thousands of different values for one subject at once. Ask about a scene or an item instead.
 
 ## What's proved
 The proofs about answers begin at the notes that were read from the database, and end before the answer is written as JSON. They take two names to be the same only if they were saved in the same spelling.
