@@ -14,6 +14,9 @@ None.
 8. An answer has only what was asked about, and repeats nothing: not a subject at a line, a stretch, a take under one value, or a take that shows something.
 9. A take's saved label and its saved sort key name the same scene.
 10. A name's case, spacing, invisible characters and style of quote or dash never hide a disagreement, or make one up.
+11. Every subject logged on either side of a cut within a scene is reported with all its values, and the cut is never called clean if one jumps or is unlogged.
+12. Putting an offered take in place of its shot never leaves a jump on either side of that shot.
+13. An uncircled take is never offered, and its notes never affect an answer.
 
 ## Other rules
 - One server holds one film, and its whole crew shares it. Nobody signs up by themselves.
@@ -24,15 +27,20 @@ None.
 - Only the spellings in rule 10 are one name. Full-width letters, look-alike letters and Turkish capitals make different names. Names sort by their bytes.
 - A scene label is a number up to 999,999 and up to 8 letters from A to Z. Case and leading zeros don't count. A label with a prefix, such as A12, is refused.
 - Suffixes sort as in a dictionary, so 12A < 12AA < 12B.
-- Lines and takes are numbered from 1 to 999,999. 12 and 12A are different scenes, and their takes are never compared.
+- Lines and takes are numbered from 1 to 999,999.
+- Labels with the same number, such as 12 and 12A, are setups of one scene. A cut list compares takes across them. The other questions compare takes only within one label.
 - A take has to be added before its notes. It's never deleted, and keeps its notes if it loses its circle.
 - A note isn't edited. Any supervisor may delete it and log another.
-- One name means one prop in a scene, so takes that give it to different people disagree.
+- One name means one prop in a scene and all of its setups, so takes that give it to different people disagree.
 - A take doesn't disagree by saying nothing. Only takes with a note on that subject at that line are compared.
 - A take may have several values at a line. All are reported, and takes disagree unless each has all of them. Notes have no order within a line.
 - Naming a character in a question picks the findings that they're in, and hides no one else's value in those.
 - Findings are in script order, then props, costumes and eyelines, then by item, character and line. Values are in order of character and value, takes by number, and a take's notes in an answer by first line.
 - The disagreements that come with "which takes show it" ignore the `value` that was asked for.
+- A cut list is refused for its first bad shot, whatever is wrong with later ones. If that shot's lines are backward, that's the reason given, even if its take is missing or uncircled too.
+- A shot that can't be read at all, as with line 0 or the label A12, is refused first, as any bad field is. That error gives the field's path, which counts from 0.
+- A shot's lines needn't be ones that its take has notes on.
+- Each offered take mends its own cut with the rest of the list as it was sent. Takes that are offered for two neighboring shots may jump against each other.
 - A question that nothing matches gets empty lists, even if there's no such scene.
 - An answer comes whole and never in pages. A film is taken to have fewer than 400,000 circled notes, and a question that's too large fails.
 - A search doesn't see takes that aren't circled. A supervisor reads such a take's notes from the take itself.
