@@ -16,6 +16,8 @@ fn set_up_crew(name: Str) -> Customer {
   _ = log(supervisor, "12", 1, "costume {name} jacket open", 1, 9)
   _ = log(supervisor, "12", 2, "eyeline {name} never_printed", 1, 9)
   _ = editor.post("/questions/line", `{"scene":"12","line":1}`)
+  shot = `{"scene":"12","take":1,"first_line":1,"last_line":9}`
+  _ = editor.post("/questions/cuts", "\{\"shots\":[{shot},{shot}]}")
   _ = editor.post("/search", `{"filter":"take > 0","sort":"-scene"}`)
   Customer {
     people: [supervisor, editor],

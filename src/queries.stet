@@ -11,7 +11,7 @@ import ./access
 
 pub fn add_routes(edit router: http.Router<Text>) { router.read("GET /queries", list_queries) }
 
-pub type Kind = line | takes | disagreements | search
+pub type Kind = line | takes | disagreements | search | cuts
 pub Kind is Json
 pub Kind is Row
 

@@ -1,5 +1,6 @@
 import tasks
 import server/scenarios
+import ./cut
 import ./database
 import ./main { column, hired, signed_in, with_server }
 
@@ -49,6 +50,7 @@ test "a query that can't be saved isn't answered" {
       ("/questions/line", `{"scene":"12A","line":42}`),
       ("/questions/takes", `{}`),
       ("/questions/disagreements", `{}`),
+      ("/questions/cuts", cut.cut_list("12A/1 1-40, 12A/4 41-50")),
       ("/search", `{}`),
     ] {
       reply = sam.post(path, body)

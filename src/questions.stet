@@ -1,16 +1,19 @@
 // The questions that any of the crew may ask. Each is a POST, since it saves who asked it.
+import error
 import json { Json }
 import server/db
 import server/http { Request, SignedIn }
 import server/verbs { Verbs }
 import ./access
 import ./answer { Support, Topic }
+import ./cut { Cut, Shot }
 import ./finding { Finding }
 import ./name { Name }
 import ./note { Kind, Line, Note }
 import ./queries { Recorded }
 import ./scene { Label }
 import ./search
+import ./takes { Slate }
 
 pub fn add_routes(edit router: http.Router<Text>) {
   // A question about a whole film reads all of its notes, and that can outlast the usual 250 ms.
@@ -18,6 +21,11 @@ pub fn add_routes(edit router: http.Router<Text>) {
     group.write("POST /questions/line", ask_about_line)
     group.write("POST /questions/disagreements", ask_for_disagreements)
     group.write("POST /questions/takes", ask_which_takes)
+
+    // If it's indented, a list of 500 shots can be over the usual 64 KiB.
+    group.with(http.Options { max_body: 1 << 20 }, long => {
+      long.write("POST /questions/cuts", ask_about_cuts)
+    })
   })
 
   router.write("POST /search", search_notes)
@@ -100,6 +108,34 @@ fn ask_which_takes(
   })
 
   queries.record(member, :takes, asked, found)
+}
+
+type Shots = List<Shot> where 2 <= it.size <= 500, "must have 2 to 500 shots"
+
+data CutsQuestion is Json { shots: Shots }
+data CutsAnswer is Json { cuts: List<Cut> }
+
+// Which of an editor's cuts jump, and which takes would mend them?
+fn ask_about_cuts(
+  member: SignedIn<Text>,
+  request: Request,
+  asked: CutsQuestion,
+) -> Recorded<CutsAnswer> {
+  scenes = asked.shots.map(shot => shot.scene)
+  db.snapshot(tx => check_shots(asked.shots, takes.circles(edit tx, member, scenes)))
+  cuts = request.compute(() => cut.check_list(asked.shots))
+  queries.record(member, :cuts, asked, CutsAnswer { cuts })
+}
+
+// Fails with 400 for the first shot that can't be used.
+fn check_shots(shots: [Shot], circles: Map<Slate, Bool>) {
+  for at, shot in shots {
+    position = at + 1
+    error.check(shot.first_line <= shot.last_line, "shot {position} has its lines backward")
+    is_circled = circles.get(shot.slate())
+      else fail error.bad_request("shot {position} is from a take that doesn't exist")
+    error.check(is_circled, "shot {position} isn't circled")
+  }
 }
 
 type PageSize = Int where 1 <= it <= 500

@@ -18,6 +18,10 @@ pub fn add_routes(edit router: http.Router<Text>) {
 
 pub type TakeNumber = Int where 1 <= it <= 999_999
 
+// What names a take, as in "12A, take 2".
+pub data Slate { scene: Label, take_number: TakeNumber }
+pub Slate is Json { take_number as "take" }
+
 // `scene_key` is only here for a page to be ordered by.
 data Take is Row, row_ids.Searchable {
   id: Id<Takes>,
@@ -64,4 +68,11 @@ pub fn find_id(edit tx: Tx, member: SignedIn<Text>, scene: Label, number: TakeNu
     select id from {access.all_takes(member)}
     where scene_key = {scene.sort_key()} and take_number = {number}
     """))
+}
+
+// Says whether each take with one of these labels is circled.
+pub fn circles(edit tx: Tx, member: SignedIn<Text>, scenes: [Label]) -> Map<Slate, Bool> {
+  keys = scenes.map(scene => scene.sort_key())
+  found = tx.all<Take>("select * from {access.all_takes(member)} where scene_key = any({keys})")
+  Map.of(found, it => (Slate { scene: it.scene, take_number: it.take_number }, it.is_circled))
 }

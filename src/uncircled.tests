@@ -108,6 +108,7 @@ const writes: [Str] = [
   "POST /questions/line",
   "POST /questions/disagreements",
   "POST /questions/takes",
+  "POST /questions/cuts",
   "POST /search",
   "PUT /scenes/:scene/takes/:number",
   "POST /scenes/:scene/takes/:number/notes",

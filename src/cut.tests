@@ -1,0 +1,111 @@
+import server/scenarios { Reply, TestClient }
+import ./main { column, hired, log, put_take, with_server }
+
+with scenarios
+
+// Turns shots such as "12/1 1-20, 12A/2 21-30" into a question.
+pub fn cut_list(shots: Str) -> Text {
+  objects = shots.split(',').map(shot => {
+    [scene, number, first, last] =
+      shot.trim().split_in(ascii_set("/ -")).list() else panic("a shot has four parts")
+    "\{\"scene\":\"{scene}\",\"take\":{number},\"first_line\":{first},\"last_line\":{last}}"
+  })
+
+  "\{\"shots\":[{objects.join(",")}]}"
+}
+
+pub fn ask(client: TestClient, shots: Str) -> Reply {
+  client.post("/questions/cuts", cut_list(shots))
+}
+
+fn repeated(shot: Str, count: Size) -> Text { List.filled(count, shot).join(", ") }
+
+// Logs a master and its coverage. Returns the supervisor and an editor.
+fn shoot_setups() -> (TestClient, TestClient) {
+  sam = hired("sam", "supervisor")
+  for (scene, count) in [("12", 1), ("12A", 3), ("12B", 2), ("12C", 1), ("120", 1)] {
+    for number in 1..=count {
+      expect put_take(sam, scene, number, number != 3).status() == 200
+    }
+  }
+
+  notes = [
+    ("12", 1, "prop anna glass left", 1, 41),
+    ("12", 1, "prop anna glass right", 42, 60),
+    ("12", 1, "costume anna jacket buttoned", 1, 60),
+    ("12A", 1, "prop anna glass right", 1, 60),
+    ("12A", 1, "costume anna jacket buttoned", 1, 60),
+    ("12A", 2, "prop anna glass left", 1, 41),
+    ("12A", 2, "prop anna glass right", 42, 60),
+    ("12A", 2, "costume anna jacket buttoned", 1, 60),
+    ("12A", 3, "prop anna glass left", 1, 41),
+    ("12A", 3, "prop anna glass right", 42, 60),
+    ("12A", 3, "costume anna jacket buttoned", 1, 60),
+    ("12B", 1, "prop anna glass left", 1, 60),
+    ("12B", 1, "costume anna jacket buttoned", 1, 60),
+    ("12C", 1, "prop anna glass left", 1, 30),
+    ("120", 1, "prop anna glass left", 1, 60),
+  ]
+
+  for (scene, number, what, first, last) in notes {
+    expect log(sam, scene, number, what, first, last).status() == 201
+  }
+
+  expect main.log_words(sam, "12B", 2, ["eyeline", "Ben", "camera left"], 1, 60).status() == 201
+  (sam, hired("ed", "crew"))
+}
+
+test "a cut goes from one shot's last line to the next one's first" {
+  with_server(() => {
+    (_, ed) = shoot_setups()
+    reply = ask(ed, "12/1 30-40, 012a/2 5-9, 12/1 30-30")
+    expect reply.text_at("asked_by") == "ed" and reply.int_at("cuts.size") == 2
+    expect reply.json_at("cuts.0.from") == `{"scene":"12","take":1,"line":40}`
+    expect reply.json_at("cuts.0.to") == `{"scene":"12A","take":2,"line":5}`
+    expect reply.json_at("cuts.1.from") == `{"scene":"12A","take":2,"line":9}`
+    expect reply.json_at("cuts.1.to") == `{"scene":"12","take":1,"line":30}`
+  })
+}
+
+fn refusal(client: TestClient, shots: Str) -> Text {
+  reply = ask(client, shots)
+  expect reply.status() == 400
+  reply.text_at("error")
+}
+
+test "a list is refused for its first bad shot, or for its length, and isn't saved" {
+  with_server(() => {
+    (_, ed) = shoot_setups()
+    expect refusal(ed, "12/1 1-20, 12A/3 21-30") == "shot 2 isn't circled"
+    expect refusal(ed, "12/1 1-20, 12A/9 21-30") == "shot 2 is from a take that doesn't exist"
+    expect refusal(ed, "12/1 1-20, 12A/1 30-21") == "shot 2 has its lines backward"
+    expect refusal(ed, "12A/3 1-20, 12A/1 30-21") == "shot 1 isn't circled"
+    expect refusal(ed, "12A/3 20-1, 12A/9 21-30") == "shot 1 has its lines backward"
+    expect refusal(ed, "12/1 1-2, 12/1 3-4, 13/1 1-2") == "shot 3 is from a take that doesn't exist"
+    expect refusal(ed, "12/1 1-20, 12/1 0-5").contains("shots[1].first_line")
+    for count in [1, 501] {
+      expect refusal(ed, repeated("12/1 5-10", count)).contains("must have 2 to 500 shots")
+    }
+
+    expect ed.post("/questions/cuts", `{"shots":[]}`).status() == 400
+    expect ask(scenarios.anonymous(), "12/1 1-20, 12A/1 21-30").status() == 401
+    expect ed.get("/queries").int_at("items.size") == 0
+  })
+}
+
+test "a list of 500 shots is answered and saved, even if it's indented" {
+  with_server(() => {
+    (_, ed) = shoot_setups()
+    question = cut_list(repeated("12/1 5-10", 500))
+    reply = ed.post("/questions/cuts", question)
+    expect reply.int_at("cuts.size") == 499
+
+    saved = ed.get("/queries")
+    expect column(saved, "items", "kind") == ["cuts"]
+    expect column(saved, "items", "asked_by") == ["ed"]
+    expect saved.int_at("items.0.asked.shots.size") == 500
+
+    indented = question.replace(",", ",\n{" ".repeat(32)}")
+    expect indented.size > 65_536 and ed.post("/questions/cuts", indented).body == reply.body
+  })
+}
