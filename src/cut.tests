@@ -1,3 +1,4 @@
+import json
 import server/scenarios { Reply, TestClient }
 import ./main { column, hired, log, put_take, with_server }
 
@@ -67,6 +68,87 @@ test "a cut goes from one shot's last line to the next one's first" {
   })
 }
 
+// Puts each cut in a line, as in "jumps: glass jumps, jacket matches".
+fn in_brief(client: TestClient, shots: Str) -> List<Text> {
+  json.decode<List<Cut>>(ask(client, shots).json_at("cuts")).map(cut => {
+    subjects = cut.subjects.map(it => "{it.subject.item?.key else "eyeline"} {it.outcome.name}")
+    "{cut.verdict.name}: {subjects.join(", ")}"
+  })
+}
+
+test "a glass that changes hands between the master and its coverage jumps" {
+  with_server(() => {
+    (_, ed) = shoot_setups()
+    expect ask(ed, "12/1 1-20, 12A/1 21-30").body
+      == `{"asked_by":"ed","cuts":[{"from":{"scene":"12","take":1,"line":20},`
+        + `"to":{"scene":"12A","take":1,"line":21},"verdict":"jumps","subjects":[`
+        + `{"subject":{"kind":"prop","item":"glass"},"result":"jumps",`
+        + `"before":[{"character":"anna","value":"left"}],`
+        + `"after":[{"character":"anna","value":"right"}]},`
+        + `{"subject":{"kind":"costume","character":"anna","item":"jacket"},"result":"matches",`
+        + `"before":[{"character":"anna","value":"buttoned"}],`
+        + `"after":[{"character":"anna","value":"buttoned"}]}]}]}`
+  })
+}
+
+test "a change is part of the action only on the next line, and if the takes agree on it" {
+  with_server(() => {
+    (_, ed) = shoot_setups()
+    expect in_brief(ed, "12/1 1-41, 12A/2 42-60") == ["clean: glass changes, jacket matches"]
+    for shots in [
+      "12/1 1-41, 12A/1 42-60",  // They disagree at the earlier line.
+      "12B/1 1-41, 12/1 42-60",  // They disagree at the later one.
+      "12/1 1-30, 12/1 50-60",
+      "12/1 1-41, 12/1 43-60",
+      "12/1 1-42, 12/1 41-60",
+    ] {
+      expect in_brief(ed, shots) == ["jumps: glass jumps, jacket matches"]
+    }
+  })
+}
+
+test "a change isn't part of the action unless one take has both of its lines" {
+  with_server(() => {
+    (sam, ed) = shoot_setups()
+    _ = put_take(sam, "12D", 1, true)
+    _ = log(sam, "12D", 1, "prop anna glass right", 31, 40)
+    expect in_brief(ed, "12C/1 1-30, 12D/1 31-40") == ["jumps: glass jumps"]
+    (scene, what, line) =
+      each(("12D", "prop anna glass left", 30), ("12C", "prop anna glass right", 31))
+    _ = log(sam, scene, 1, what, line, line)
+    expect in_brief(ed, "12C/1 1-30, 12D/1 31-40") == ["clean: glass changes"]
+  })
+}
+
+test "a cut is unsure if a side has no note, and isn't compared if it's to a new scene" {
+  with_server(() => {
+    (_, ed) = shoot_setups()
+    shots = "12/1 1-20, 12B/2 21-30, 120/1 1-10"
+    expect in_brief(ed, shots)
+      == ["unsure: glass unlogged, jacket unlogged, eyeline unlogged", "new_scene: "]
+
+    reply = ask(ed, shots)
+    expect column(reply, "cuts.0.subjects", "before.size") == ["1", "1", "0"]
+    expect column(reply, "cuts.0.subjects", "after.size") == ["0", "0", "1"]
+    expect reply.json_at("cuts.0.subjects.2.subject") == `{"kind":"eyeline","character":"ben"}`
+    expect in_brief(ed, "12/1 61-70, 12A/1 71-80") == ["unsure: "]
+  })
+}
+
+test "a side with two values has them both reported" {
+  with_server(() => {
+    (sam, ed) = shoot_setups()
+    _ = log(sam, "12C", 1, "prop ben glass left", 30, 40)
+    shots = "12C/1 1-30, 12B/1 31-35"
+    expect in_brief(ed, shots) == ["jumps: glass jumps, jacket unlogged"]
+
+    reply = ask(ed, shots)
+    expect reply.json_at("cuts.0.subjects.0.before")
+      == `[{"character":"anna","value":"left"},{"character":"ben","value":"left"}]`
+    expect reply.json_at("cuts.0.subjects.0.after") == `[{"character":"anna","value":"left"}]`
+  })
+}
+
 fn refusal(client: TestClient, shots: Str) -> Text {
   reply = ask(client, shots)
   expect reply.status() == 400
@@ -98,7 +180,8 @@ test "a list of 500 shots is answered and saved, even if it's indented" {
     (_, ed) = shoot_setups()
     question = cut_list(repeated("12/1 5-10", 500))
     reply = ed.post("/questions/cuts", question)
-    expect reply.int_at("cuts.size") == 499
+    expect json.decode<List<Cut>>(reply.json_at("cuts")).map(cut => cut.verdict)
+      == List.filled(499, Verdict.clean)
 
     saved = ed.get("/queries")
     expect column(saved, "items", "kind") == ["cuts"]

@@ -1,7 +1,7 @@
 // The questions that any of the crew may ask. Each is a POST, since it saves who asked it.
 import error
 import json { Json }
-import server/db
+import server/db { Tx }
 import server/http { Request, SignedIn }
 import server/verbs { Verbs }
 import ./access
@@ -122,9 +122,23 @@ fn ask_about_cuts(
   asked: CutsQuestion,
 ) -> Recorded<CutsAnswer> {
   scenes = asked.shots.map(shot => shot.scene)
-  db.snapshot(tx => check_shots(asked.shots, takes.circles(edit tx, member, scenes)))
-  cuts = request.compute(() => cut.check_list(asked.shots))
+
+  // In one snapshot, a take can't lose its circle between the check and the reading of its notes.
+  notes = db.snapshot(tx => {
+    check_shots(asked.shots, takes.circles(edit tx, member, scenes))
+    read_setups(edit tx, member, scenes)
+  })
+
+  cuts = request.compute(() => cut.check_list(notes, asked.shots))
   queries.record(member, :cuts, asked, CutsAnswer { cuts })
+}
+
+// Reads the circled notes of every setup of these scenes. A sort key begins with the scene's
+// number.
+fn read_setups(edit tx: Tx, member: SignedIn<Text>, scenes: [Label]) -> List<Note> {
+  numbers: List<Int> = scenes.map(scene => scene.number)
+  rows = access.circled_notes(member).where("left(scene_key, 6)::bigint = any({numbers})")
+  tx.all<Note>("select * from {rows} found")
 }
 
 // Fails with 400 for the first shot that can't be used.
