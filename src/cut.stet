@@ -1,4 +1,4 @@
-// Whether the cuts between an editor's shots jump.
+// Whether the cuts between an editor's shots jump, and which takes would mend them.
 import json { Json }
 import ./note { Line, Note }
 import ./printed { Printed, Subject, Value, any_covers }
@@ -18,7 +18,13 @@ pub type Verdict = new_scene | jumps | unsure | clean
 pub data Comparison { subject: Subject, outcome: Outcome, before: List<Value>, after: List<Value> }
 pub Comparison is Json { outcome as "result" }
 
-pub data Cut is Json { from: Point, to: Point, verdict: Verdict, subjects: List<Comparison> }
+pub data Cut is Json {
+  from: Point,
+  to: Point,
+  verdict: Verdict,
+  subjects: List<Comparison>,
+  instead: List<Slate>,
+}
 
 pub fn Shot.slate(self) -> Slate { Slate { scene: @scene, take_number: @take_number } }
 fn Shot.start(self) -> Point { point(@slate(), @first_line) }
@@ -35,25 +41,33 @@ pub fn check_list(notes: [Note], shots: [Shot]) -> List<Cut> {
   log = Printed(notes)
   var cuts = List<Cut>()
   for at in 1..shots.size {
-    cuts.push(judge(log, shots[at - 1].end(), shots[at].start()))
+    next = shots.get(at + 1).map(shot => shot.start())
+    cuts.push(check_cut(log, shots[at - 1].end(), shots[at], next))
   }
 
   cuts
 }
 
-fn judge(log: Printed, from: Point, to: Point) -> Cut {
+// Checks the cut into `shot`. `next` is where the shot after it starts, if there is one.
+fn check_cut(log: Printed, from: Point, shot: Shot, next: Point?) -> Cut {
+  to = shot.start()
   if not are_one_scene(from.scene, to.scene) {
-    return Cut { from, to, verdict: :new_scene, subjects: [] }
+    return Cut { from, to, verdict: :new_scene, subjects: [], instead: [] }
   }
 
-  subjects = subjects_across(log, from, to).map(subject => Comparison {
+  subjects = compare(log, from, to)
+  verdict = verdict_of(subjects)
+  instead = if verdict is :jumps { replacements(log, from, shot, next, subjects) } else { [] }
+  Cut { from, to, verdict, subjects, instead }
+}
+
+fn compare(log: Printed, from: Point, to: Point) -> List<Comparison> {
+  subjects_across(log, from, to).map(subject => Comparison {
     subject,
     outcome: outcome(log, subject, from, to),
     before: log.values_at(from.slate(), subject, from.line),
     after: log.values_at(to.slate(), subject, to.line),
   })
-
-  Cut { from, to, verdict: verdict(subjects), subjects }
 }
 
 // Labels with the same number are setups of one scene.
@@ -67,7 +81,7 @@ fn subjects_across(log: Printed, from: Point, to: Point) -> List<Subject> {
   subjects
 }
 
-fn verdict(subjects: [Comparison]) -> Verdict {
+fn verdict_of(subjects: [Comparison]) -> Verdict {
   if subjects.any(it => it.outcome is :jumps) { return :jumps }
   if subjects.is_empty() or subjects.any(it => it.outcome is :unlogged) { return :unsure }
   :clean
@@ -98,4 +112,29 @@ fn have_same_values(one: [Note], one_line: Line, other: [Note], other_line: Line
 
 fn has_value_of(note: Note, notes: [Note], line: Line) -> Bool {
   notes.any(it => it.covers(line) and it.character == note.character and it.value == note.value)
+}
+
+// Returns each take that could replace the shot on its lines, and mend the cut that has `subjects`.
+fn replacements(
+  log: Printed,
+  from: Point,
+  shot: Shot,
+  next: Point?,
+  subjects: [Comparison],
+) -> List<Slate> {
+  jumped = subjects.filter_map(it => if it.outcome is :jumps { it.subject } else { none })
+  log.takes_of(shot.scene.number).filter(slate => {
+    (start, end) = (point(slate, shot.first_line), point(slate, shot.last_line))
+    log.has_note_at(slate, end.line)
+      and jumped.all(subject => outcome(log, subject, from, start) is not :unlogged)
+      and not is_jump(log, from, start)
+      and not (next is some(to) and is_jump(log, end, to))
+  })
+}
+
+// A subject can only jump if both sides have it, so it's enough to look at one side's.
+fn is_jump(log: Printed, from: Point, to: Point) -> Bool {
+  are_one_scene(from.scene, to.scene)
+    and log.subjects_at(from.slate(), from.line)
+      .any(subject => outcome(log, subject, from, to) is :jumps)
 }

@@ -87,7 +87,9 @@ test "a glass that changes hands between the master and its coverage jumps" {
         + `"after":[{"character":"anna","value":"right"}]},`
         + `{"subject":{"kind":"costume","character":"anna","item":"jacket"},"result":"matches",`
         + `"before":[{"character":"anna","value":"buttoned"}],`
-        + `"after":[{"character":"anna","value":"buttoned"}]}]}]}`
+        + `"after":[{"character":"anna","value":"buttoned"}]}],`
+        + `"instead":[{"scene":"12","take":1},{"scene":"12A","take":2},`
+        + `{"scene":"12B","take":1},{"scene":"12C","take":1}]}]}`
   })
 }
 
@@ -146,6 +148,66 @@ test "a side with two values has them both reported" {
     expect reply.json_at("cuts.0.subjects.0.before")
       == `[{"character":"anna","value":"left"},{"character":"ben","value":"left"}]`
     expect reply.json_at("cuts.0.subjects.0.after") == `[{"character":"anna","value":"left"}]`
+  })
+}
+
+// Puts the takes that are offered for each cut in a line, as in "12/1 12A/2".
+fn offers(client: TestClient, shots: Str) -> List<Text> {
+  json.decode<List<Cut>>(ask(client, shots).json_at("cuts"))
+    .map(cut => cut.instead.map(it => "{it.scene}/{it.take_number}").join(" "))
+}
+
+test "a take is offered only while it's circled" {
+  with_server(() => {
+    (sam, ed) = shoot_setups()
+    expect offers(ed, "12/1 1-20, 12A/1 21-30") == ["12/1 12A/2 12B/1 12C/1"]
+    _ = put_take(sam, "12A", 3, true)
+    expect offers(ed, "12/1 1-20, 12A/1 21-30") == ["12/1 12A/2 12A/3 12B/1 12C/1"]
+    _ = put_take(sam, "12B", 1, false)
+    expect offers(ed, "12/1 1-20, 12A/1 21-30") == ["12/1 12A/2 12A/3 12C/1"]
+  })
+}
+
+test "a take is offered if the subject that jumped matches or changes in it" {
+  with_server(() => {
+    (sam, ed) = shoot_setups()
+    expect offers(ed, "12/1 1-41, 12A/1 42-60") == ["12/1 12A/2 12B/1"]
+    expect offers(ed, "12/1 1-30, 12/1 50-60") == ["12B/1"]
+    expect offers(ed, "12/1 1-41, 12A/2 42-60, 12B/2 1-9, 120/1 1-9") == ["", "", ""]
+
+    _ = log(sam, "12C", 1, "prop ben glass left", 30, 40)
+    expect offers(ed, "12C/1 1-30, 12B/1 31-35") == ["12C/1"]
+    expect in_brief(ed, "12C/1 1-30, 12C/1 31-35") == ["clean: glass changes"]
+  })
+}
+
+test "a take isn't offered if it stops short, or if the next cut would jump" {
+  with_server(() => {
+    (_, ed) = shoot_setups()
+    shots = "12/1 1-20, 12A/1 21-45, 12/1 46-60"
+    expect in_brief(ed, shots)
+      == ["jumps: glass jumps, jacket matches", "clean: glass matches, jacket matches"]
+    expect offers(ed, shots) == ["12/1 12A/2", ""]
+
+    // The glass is in the other hand in 120, but that's a new scene.
+    expect offers(ed, "12/1 1-20, 12A/1 21-45, 120/1 46-60") == ["12/1 12A/2 12B/1", ""]
+  })
+}
+
+test "a take isn't offered if it mends one subject and makes another jump" {
+  with_server(() => {
+    (sam, ed) = shoot_setups()
+    _ = log(sam, "12C", 1, "costume anna jacket open", 1, 30)
+    expect offers(ed, "12/1 1-20, 12A/1 21-30") == ["12/1 12A/2 12B/1"]
+  })
+}
+
+test "the other questions still compare takes only within one label" {
+  with_server(() => {
+    (_, ed) = shoot_setups()
+    reply = ed.post("/questions/disagreements", `{}`)
+    expect column(reply, "disagreements", "subject.scene") == ["12A"]
+    expect reply.int_at("disagreements.0.last_line") == 41
   })
 }
 

@@ -3,6 +3,7 @@ import json { Json }
 import ./finding
 import ./name { Name }
 import ./note { Kind, Note }
+import ./scene
 import ./takes { Slate }
 
 // A finding's subject without its scene, so that it's the same in each setup.
@@ -29,6 +30,16 @@ fn slate_of(note: Note) -> Slate { Slate { scene: note.scene, take_number: note.
 
 fn subject_of(note: Note) -> Subject {
   Subject { kind: note.kind, character: finding.subject_of(note).character, item: note.item }
+}
+
+// Returns the takes that have notes, in every setup of the scene, by label and then by number.
+pub fn Printed.takes_of(self, number: scene.Number) -> List<Slate> {
+  @takes.filter_map((slate, _) => if slate.scene.number == number { slate } else { none }).sorted()
+}
+
+pub fn Printed.has_note_at(self, slate: Slate, line: Int) -> Bool {
+  groups = @takes.get(slate) else return false
+  groups.any((_, group) => any_covers(group, line))
 }
 
 // Returns the take's notes on the subject, at any lines.

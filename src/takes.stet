@@ -20,6 +20,7 @@ pub type TakeNumber = Int where 1 <= it <= 999_999
 
 // What names a take, as in "12A, take 2".
 pub data Slate { scene: Label, take_number: TakeNumber }
+Slate is Ordered
 pub Slate is Json { take_number as "take" }
 
 // `scene_key` is only here for a page to be ordered by.
