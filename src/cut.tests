@@ -1,4 +1,5 @@
 import json
+import tasks
 import server/scenarios { Reply, TestClient }
 import ./main { column, hired, log, put_take, with_server }
 
@@ -252,5 +253,25 @@ test "a list of 500 shots is answered and saved, even if it's indented" {
 
     indented = question.replace(",", ",\n{" ".repeat(32)}")
     expect indented.size > 65_536 and ed.post("/questions/cuts", indented).body == reply.body
+  })
+}
+
+test "a cut list is checked and answered at one moment, even while a supervisor changes the log" {
+  with_server(() => {
+    (sam, ed) = shoot_setups()
+    shots = "12/1 1-20, 12A/1 21-30"
+    before = ask(ed, shots).body
+    replies = simulate(only: [], () => tasks.map_index(3, i => {
+      if i > 0 { return ask(ed, shots).body }
+
+      // An answer that mixed two moments would have none of this take's notes, or have the new one.
+      expect put_take(sam, "12A", 1, false).status() == 200
+      expect log(sam, "12A", 1, "prop anna glass neither", 21, 21).status() == 201
+      ask(ed, shots).body
+    }))
+
+    after = `{"error":"shot 2 isn't circled"}`
+    expect replies[0] == after
+    for seen in replies[1..] { expect seen == before or seen == after }
   })
 }

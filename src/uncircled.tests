@@ -3,6 +3,7 @@
 import json
 import server/scenarios { Reply, TestClient }
 import server/two_worlds
+import ./cut
 import ./main { hired, log, put_take, with_server }
 
 with scenarios
@@ -55,6 +56,12 @@ fn look_everywhere(ed: TestClient) {
 
   expect ed.post("/questions/takes", `{"value":"both"}`).status() == 200
   expect ed.post("/questions/disagreements", `{}`).status() == 200
+
+  // The glass jumps. If take 3 counted, the `late` notes would mend that, and the `early` wouldn't.
+  expect cut.ask(ed, "12A/1 1-43, 12A/2 44-44, 12A/1 45-45").text_at("cuts.0.verdict") == "jumps"
+  for shots in ["12A/1 1-41, 12A/3 42-50", "12A/1 1-41, 13/1 42-50"] {
+    expect cut.ask(ed, shots).status() == 400
+  }
 }
 
 // Take 3 of 12A has no circle, and nor has the only take of 13. Returns the supervisor.
@@ -74,6 +81,7 @@ fn finish_film(sam: TestClient) {
   expect log(sam, "12A", 4, "costume ben jacket open", 1, 60).status() == 201
   expect log(sam, "12A", 2, "costume ben jacket shut", 30, 44).status() == 201
   expect log(sam, "12A", 2, "eyeline anna door", 42, 42).status() == 201
+  expect log(sam, "12A", 2, "prop anna glass right", 44, 44).status() == 201
 }
 
 // Logs three notes on take 3 and one on scene 13, in that order.
