@@ -93,6 +93,34 @@ def check_answers(client, scenes):
     assert len(page["items"]) == min(500, SCENES * NOTES)
 
 
+def check_cut_list(client, scenes):
+    """Sends the longest list, which goes through the film and cuts to take 1 in each setup."""
+    def number(scene):
+        return scene.rstrip("AB")
+
+    shots = [
+        {"scene": scenes[index % SCENES], "take": take, "first_line": first, "last_line": first + 1}
+        for index in range(250) for take, first in [(2, 1), (1, 3)]
+    ]
+    cuts = client.ask("/questions/cuts", shots=shots)["cuts"]
+    assert [cut["verdict"] for cut in cuts] == [
+        "jumps" if number(earlier["scene"]) == number(later["scene"]) else "new_scene"
+        for earlier, later in zip(shots, shots[1:])
+    ]
+    for cut in cuts[::2]:
+        assert cut["instead"] == [
+            {"scene": scene, "take": take}
+            for scene in scenes if number(scene) == number(cut["to"]["scene"])
+            for take in range(2, TAKES)
+        ]
+
+    # A whole page of the longest lists can be read back.
+    for _ in range(100):
+        client.call("POST", "/questions/cuts", {"shots": shots[:1] * 500})
+    saved = client.call("GET", "/queries")["items"]
+    assert [query["asked"]["shots"] for query in saved] == [shots[:1] * 500] * 100
+
+
 def main():
     server = start()
     try:
@@ -106,6 +134,7 @@ def main():
         server.wait()
         server = start()
         check_answers(Client(token), scenes)
+        check_cut_list(Client(token), scenes)
 
         server.terminate()
         assert server.wait(30) == 0
