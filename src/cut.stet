@@ -36,9 +36,8 @@ fn point(slate: Slate, line: Line) -> Point {
 
 fn Point.slate(self) -> Slate { Slate { scene: @scene, take_number: @take_number } }
 
-// Returns a cut for each two neighboring shots. It may be given any notes, circled or not.
-pub fn check_list(notes: [Note], shots: [Shot]) -> List<Cut> {
-  log = Printed(notes)
+// Returns a cut for each two neighboring shots.
+pub fn check_list(log: Printed, shots: [Shot]) -> List<Cut> {
   var cuts = List<Cut>()
   for at in 1..shots.size {
     next = shots.get(at + 1).map(shot => shot.start())

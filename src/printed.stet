@@ -12,32 +12,65 @@ pub data Subject is Json { kind: Kind, character: Name?, item: Name? }
 pub data Value is Json { character: Name, value: Name }
 Value is Ordered
 
-pub type Printed { takes: Map<Slate, Map<Subject, List<Note>>> }
+pub type Printed {
+  takes: Map<Slate, Map<Subject, List<Note>>>,
+  pub readonly notes: ProofOnly<List<Note>>,
+}
+  claim every note in @notes { note.is_circled }
+  claim is_arranged(@takes, @notes)
 
 // This may be given any notes, circled or not, in any order.
 pub fn Printed.new(notes: [Note]) -> Printed {
-  var printed = Printed { takes: Map() }
-  for note in notes {
-    if not note.is_circled { continue }
-    edit groups = printed.takes.get_or_insert(slate_of(note), Map())
+  claim result.notes == notes.filter(note => note.is_circled)
+
+  arrange(notes.filter(note => note.is_circled))
+}
+
+fn arrange(circled: [Note]) -> Printed {
+  proved require every note in circled { note.is_circled }
+  claim result.notes == circled
+
+  var takes = Map<Slate, Map<Subject, List<Note>>>()
+  for at, note in circled {
+    invariant is_arranged(takes, circled[..at])
+
+    edit groups = takes.get_or_insert(slate_of(note), Map())
     groups.get_or_insert(subject_of(note), []).push(note)
   }
 
-  printed
+  Printed { takes, notes: proof_only(circled) }
 }
 
-fn slate_of(note: Note) -> Slate { Slate { scene: note.scene, take_number: note.take_number } }
+pub fn slate_of(note: Note) -> Slate {
+  claim is_on(note, result)
 
-fn subject_of(note: Note) -> Subject {
+  Slate { scene: note.scene, take_number: note.take_number }
+}
+
+pub fn subject_of(note: Note) -> Subject {
+  claim is_about(note, result)
+
   Subject { kind: note.kind, character: finding.subject_of(note).character, item: note.item }
 }
 
 // Returns the takes that have notes, in every setup of the scene, by label and then by number.
 pub fn Printed.takes_of(self, number: scene.Number) -> List<Slate> {
-  @takes.filter_map((slate, _) => if slate.scene.number == number { slate } else { none }).sorted()
+  claim every slate in result { slate.scene.number == number }
+  claim every note in @notes {
+    if note.scene.number == number { result.has(slate_of(note)) }
+  }
+
+  claim result.all_distinct(slate => slate)
+
+  var slates = @takes.keys()
+  slates.retain(slate => slate.scene.number == number)
+  slates.sort()
+  slates
 }
 
 pub fn Printed.has_note_at(self, slate: Slate, line: Int) -> Bool {
+  claim result == any note in @notes { is_at(note, slate, line) }
+
   groups = @takes.get(slate) else return false
   groups.any((_, group) => any_covers(group, line))
 }
@@ -45,6 +78,7 @@ pub fn Printed.has_note_at(self, slate: Slate, line: Int) -> Bool {
 // Returns the take's notes on the subject, at any lines.
 pub fn Printed.notes_on(self, slate: Slate, subject: Subject) -> [Note] {
   from self
+  claim is_group(result, @notes, slate, subject)
 
   groups = @takes.get(slate) else return []
   groups.get(subject) else return []
@@ -52,18 +86,128 @@ pub fn Printed.notes_on(self, slate: Slate, subject: Subject) -> [Note] {
 
 // Returns each subject that the take has a note on at the line, in no set order.
 pub fn Printed.subjects_at(self, slate: Slate, line: Int) -> List<Subject> {
+  claim every subject in result { is_logged(@notes, subject, slate, line) }
+  claim every note in @notes {
+    if is_at(note, slate, line) { result.has(subject_of(note)) }
+  }
+
   groups = @takes.get(slate) else return []
   groups.filter_map((subject, group) => if any_covers(group, line) { subject } else { none })
 }
 
 // Returns each value that the take has for the subject at the line, once each and in order.
 pub fn Printed.values_at(self, slate: Slate, subject: Subject, line: Int) -> List<Value> {
-  var values = @notes_on(slate, subject)
-    .filter(note => note.covers(line))
-    .map(note => Value { character: note.character, value: note.value })
-  values.sort()
-  values.dedup()
-  values
+  claim are_the_values(result, @notes, subject, slate, line)
+
+  values_of(@notes_on(slate, subject).filter(note => note.covers(line)))
+}
+
+fn values_of(notes: [Note]) -> List<Value> {
+  claim every it in result {
+    any note in notes { has_value(note, it) }
+  }
+
+  claim every note in notes {
+    any it in result { has_value(note, it) }
+  }
+
+  claim result.all_distinct(it => it)
+
+  values = notes.map(note => Value { character: note.character, value: note.value })
+  Set.of(values).keys().sorted()
 }
 
 pub fn any_covers(notes: [Note], line: Int) -> Bool { notes.any(note => note.covers(line)) }
+
+// ## What a take shows, in the spec's terms
+
+pub spec fn is_about(note: Note, subject: Subject) -> Bool {
+  note.kind == subject.kind
+    and note.item == subject.item
+    and if note.kind is :prop {
+      subject.character is none
+    } else {
+      subject.character == note.character
+    }
+}
+
+pub spec fn is_on(note: Note, slate: Slate) -> Bool {
+  note.scene == slate.scene and note.take_number == slate.take_number
+}
+
+pub spec fn is_at(note: Note, slate: Slate, line: Int) -> Bool {
+  is_on(note, slate) and note.first_line <= line <= note.last_line
+}
+
+pub spec fn has_value(note: Note, it: Value) -> Bool {
+  note.character == it.character and note.value == it.value
+}
+
+pub spec fn is_logged(notes: [Note], subject: Subject, slate: Slate, line: Int) -> Bool {
+  any note in notes { is_about(note, subject) and is_at(note, slate, line) }
+}
+
+pub spec fn shows(
+  notes: [Note],
+  subject: Subject,
+  slate: Slate,
+  line: Int,
+  character: Name,
+  value: Name,
+) -> Bool {
+  any note in notes {
+    is_about(note, subject)
+      and is_at(note, slate, line)
+      and note.character == character
+      and note.value == value
+  }
+}
+
+// No value is made up, left out or repeated.
+pub spec fn are_the_values(
+  values: [Value],
+  notes: [Note],
+  subject: Subject,
+  slate: Slate,
+  line: Int,
+) -> Bool {
+  (every it in values { shows(notes, subject, slate, line, it.character, it.value) })
+    and (every note in notes {
+      if is_about(note, subject) and is_at(note, slate, line) {
+        any it in values { has_value(note, it) }
+      }
+    })
+    and values.all_distinct(it => it)
+}
+
+pub spec fn is_group(group: [Note], notes: [Note], slate: Slate, subject: Subject) -> Bool {
+  (every note in group {
+    notes.has(note) and is_on(note, slate) and is_about(note, subject)
+  })
+    and every note in notes {
+      if is_on(note, slate) and is_about(note, subject) { group.has(note) }
+    }
+}
+
+// Each note is under its own take and subject, and nothing else is there.
+spec fn is_arranged(takes: Map<Slate, Map<Subject, List<Note>>>, notes: [Note]) -> Bool {
+  (every slate, groups in takes {
+    every subject, group in groups {
+      every note in group {
+        notes.has(note) and is_on(note, slate) and is_about(note, subject)
+      }
+    }
+  })
+    and every note in notes {
+      takes.get(slate_of(note)) is some(groups)
+        and groups.get(subject_of(note)) is some(group)
+        and group.has(note)
+    }
+}
+
+// The harm to rule out: something that was never printed changes what an editor is told. A cut list
+// is checked against nothing but a Printed, which is the same whatever notes uncircled takes have.
+pub proof fn uncircled_notes_change_nothing(notes: [Note], others: [Note]) {
+  require identical(notes.filter(note => note.is_circled), others.filter(note => note.is_circled))
+  claim identical(Printed(notes), Printed(others))
+}

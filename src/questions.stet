@@ -10,6 +10,7 @@ import ./cut { Cut, Shot }
 import ./finding { Finding }
 import ./name { Name }
 import ./note { Kind, Line, Note }
+import ./printed { Printed }
 import ./queries { Recorded }
 import ./scene { Label }
 import ./search
@@ -129,7 +130,7 @@ fn ask_about_cuts(
     read_setups(edit tx, member, scenes)
   })
 
-  cuts = request.compute(() => cut.check_list(notes, asked.shots))
+  cuts = request.compute(() => cut.check_list(Printed(notes), asked.shots))
   queries.record(member, :cuts, asked, CutsAnswer { cuts })
 }
 
