@@ -1,7 +1,12 @@
 // Whether the cuts between an editor's shots jump, and which takes would mend them.
+part proofs/cut
+
 import json { Json }
 import ./note { Line, Note }
-import ./printed { Printed, Subject, Value, any_covers }
+import ./printed {
+  Printed, Subject, Value, any_covers, are_the_values, is_about, is_at, is_group, is_logged, shows,
+  subject_of,
+}
 import ./scene { Label }
 import ./takes { Slate, TakeNumber }
 
@@ -34,10 +39,19 @@ fn point(slate: Slate, line: Line) -> Point {
   Point { scene: slate.scene, take_number: slate.take_number, line }
 }
 
-fn Point.slate(self) -> Slate { Slate { scene: @scene, take_number: @take_number } }
+fn Point.slate(self) -> Slate {
+  claim result.scene == @scene and result.take_number == @take_number
+
+  Slate { scene: @scene, take_number: @take_number }
+}
 
 // Returns a cut for each two neighboring shots.
 pub fn check_list(log: Printed, shots: [Shot]) -> List<Cut> {
+  claim result.size == max(shots.size - 1, 0)
+  claim every i, cut in result {
+    is_between(cut, shots[i], shots[i + 1]) and is_exact(cut, log.notes)
+  }
+
   var cuts = List<Cut>()
   for at in 1..shots.size {
     next = shots.get(at + 1).map(shot => shot.start())
@@ -49,6 +63,8 @@ pub fn check_list(log: Printed, shots: [Shot]) -> List<Cut> {
 
 // Checks the cut into `shot`. `next` is where the shot after it starts, if there is one.
 fn check_cut(log: Printed, from: Point, shot: Shot, next: Point?) -> Cut {
+  claim result.from == from and result.to == shot.start() and is_exact(result, log.notes)
+
   to = shot.start()
   if not are_one_scene(from.scene, to.scene) {
     return Cut { from, to, verdict: :new_scene, subjects: [], instead: [] }
@@ -61,6 +77,8 @@ fn check_cut(log: Printed, from: Point, shot: Shot, next: Point?) -> Cut {
 }
 
 fn compare(log: Printed, from: Point, to: Point) -> List<Comparison> {
+  claim are_the_subjects(result, log.notes, from, to)
+
   subjects_across(log, from, to).map(subject => Comparison {
     subject,
     outcome: outcome(log, subject, from, to),
@@ -74,6 +92,17 @@ fn are_one_scene(one: Label, other: Label) -> Bool { one.number == other.number 
 
 // Returns each subject with a note on either side, in the order that findings have.
 fn subjects_across(log: Printed, from: Point, to: Point) -> List<Subject> {
+  claim every subject in result {
+    is_logged(log.notes, subject, from.slate(), from.line)
+      or is_logged(log.notes, subject, to.slate(), to.line)
+  }
+
+  claim every note in log.notes {
+    if is_beside(note, from, to) { result.has(subject_of(note)) }
+  }
+
+  claim result.all_distinct(subject => subject)
+
   var subjects =
     Set.of(log.subjects_at(from.slate(), from.line) + log.subjects_at(to.slate(), to.line)).keys()
   subjects.sort_by(it => (Int(it.kind), it.item?.key else "", it.character?.key else ""))
@@ -87,8 +116,11 @@ fn verdict_of(subjects: [Comparison]) -> Verdict {
 }
 
 fn outcome(log: Printed, subject: Subject, from: Point, to: Point) -> Outcome {
+  claim result == outcome_by_rule(log.notes, subject, from, to)
+
   earlier = log.notes_on(from.slate(), subject)
   later = log.notes_on(to.slate(), subject)
+  proof groups_stand_for_all(earlier, later, log.notes, subject, from, to)
   if not any_covers(earlier, from.line) or not any_covers(later, to.line) { return :unlogged }
   if have_same_values(earlier, from.line, later, to.line) { return :matches }
 
@@ -136,4 +168,110 @@ fn is_jump(log: Printed, from: Point, to: Point) -> Bool {
   are_one_scene(from.scene, to.scene)
     and log.subjects_at(from.slate(), from.line)
       .any(subject => outcome(log, subject, from, to) is :jumps)
+}
+
+// ## The rules, in the spec's terms
+
+pub spec fn is_between(cut: Cut, earlier: Shot, later: Shot) -> Bool {
+  cut.from
+      == Point { scene: earlier.scene, take_number: earlier.take_number, line: earlier.last_line }
+    and cut.to
+      == Point { scene: later.scene, take_number: later.take_number, line: later.first_line }
+}
+
+// The cut has the right subjects and the right verdict.
+pub spec fn is_exact(cut: Cut, notes: [Note]) -> Bool {
+  if cut.from.scene.number != cut.to.scene.number {
+    return cut.verdict is :new_scene and cut.subjects.is_empty()
+  }
+
+  are_the_subjects(cut.subjects, notes, cut.from, cut.to)
+    and if any it in cut.subjects { it.outcome is :jumps } {
+      cut.verdict is :jumps
+    } else if cut.subjects.is_empty() or any it in cut.subjects { it.outcome is :unlogged } {
+      cut.verdict is :unsure
+    } else {
+      cut.verdict is :clean
+    }
+}
+
+// No subject is made up, left out or repeated, and each has its values and its result.
+pub spec fn are_the_subjects(
+  subjects: [Comparison],
+  notes: [Note],
+  from: Point,
+  to: Point,
+) -> Bool {
+  (every it in subjects {
+    not (it.before.is_empty() and it.after.is_empty())
+      and are_the_values(it.before, notes, it.subject, from.slate(), from.line)
+      and are_the_values(it.after, notes, it.subject, to.slate(), to.line)
+      and it.outcome == outcome_by_rule(notes, it.subject, from, to)
+  })
+    and (every note in notes {
+      if is_beside(note, from, to) {
+        any it in subjects { is_about(note, it.subject) }
+      }
+    })
+    and subjects.all_distinct(it => it.subject)
+}
+
+pub spec fn is_beside(note: Note, from: Point, to: Point) -> Bool {
+  is_at(note, from.slate(), from.line) or is_at(note, to.slate(), to.line)
+}
+
+pub spec fn outcome_by_rule(notes: [Note], subject: Subject, from: Point, to: Point) -> Outcome {
+  opaque
+  (one, other) = (from.slate(), to.slate())
+  if not is_logged(notes, subject, one, from.line)
+      or not is_logged(notes, subject, other, to.line) {
+    :unlogged
+  } else if are_alike(notes, subject, one, from.line, other, to.line) {
+    :matches
+  } else if to.line == from.line + 1
+      and (any slate in [one, other] {
+        is_logged(notes, subject, slate, from.line) and is_logged(notes, subject, slate, to.line)
+      })
+      and not disagree(notes, subject, one, other, from.line)
+      and not disagree(notes, subject, one, other, to.line) {
+    :changes
+  } else {
+    :jumps
+  }
+}
+
+pub spec fn disagree(notes: [Note], subject: Subject, one: Slate, other: Slate, line: Int) -> Bool {
+  is_logged(notes, subject, one, line)
+    and is_logged(notes, subject, other, line)
+    and not are_alike(notes, subject, one, line, other, line)
+}
+
+// Neither take has a value at its line that the other lacks at its own.
+pub spec fn are_alike(
+  notes: [Note],
+  subject: Subject,
+  one: Slate,
+  one_line: Int,
+  other: Slate,
+  other_line: Int,
+) -> Bool {
+  every note in notes {
+    if is_about(note, subject) and (is_at(note, one, one_line) or is_at(note, other, other_line)) {
+      shows(notes, subject, one, one_line, note.character, note.value)
+        and shows(notes, subject, other, other_line, note.character, note.value)
+    }
+  }
+}
+
+// The harm to rule out: an editor is told that a cut is clean, when something on one side of it
+// was never logged on the other, or is different there with lines cut out in between.
+pub proof fn clean_hides_nothing(cut: Cut, notes: [Note], note: Note) {
+  require is_exact(cut, notes), cut.verdict is :clean
+  require notes.has(note), is_beside(note, cut.from, cut.to)
+  claim every side in [cut.from, cut.to] {
+    is_logged(notes, subject_of(note), side.slate(), side.line)
+      and if cut.to.line != cut.from.line + 1 {
+        shows(notes, subject_of(note), side.slate(), side.line, note.character, note.value)
+      }
+  }
 }
