@@ -5,7 +5,7 @@ import json { Json }
 import ./note { Line, Note }
 import ./printed {
   Printed, Subject, Value, any_covers, are_the_values, is_about, is_at, is_group, is_logged, shows,
-  subject_of,
+  slate_of, subject_of,
 }
 import ./scene { Label }
 import ./takes { Slate, TakeNumber }
@@ -52,18 +52,22 @@ pub fn check_list(log: Printed, shots: [Shot]) -> List<Cut> {
     is_between(cut, shots[i], shots[i + 1]) and is_exact(cut, log.notes)
   }
 
+  claim every i, cut in result {
+    has_the_offers(cut, log.notes, shots[i + 1], shots.get(i + 2))
+  }
+
   var cuts = List<Cut>()
   for at in 1..shots.size {
-    next = shots.get(at + 1).map(shot => shot.start())
-    cuts.push(check_cut(log, shots[at - 1].end(), shots[at], next))
+    cuts.push(check_cut(log, shots[at - 1].end(), shots[at], shots.get(at + 1)))
   }
 
   cuts
 }
 
-// Checks the cut into `shot`. `next` is where the shot after it starts, if there is one.
-fn check_cut(log: Printed, from: Point, shot: Shot, next: Point?) -> Cut {
+// Checks the cut into `shot`. `next` is the shot after it, if there is one.
+fn check_cut(log: Printed, from: Point, shot: Shot, next: Shot?) -> Cut {
   claim result.from == from and result.to == shot.start() and is_exact(result, log.notes)
+  claim has_the_offers(result, log.notes, shot, next)
 
   to = shot.start()
   if not are_one_scene(from.scene, to.scene) {
@@ -150,21 +154,57 @@ fn replacements(
   log: Printed,
   from: Point,
   shot: Shot,
-  next: Point?,
+  next: Shot?,
   subjects: [Comparison],
 ) -> List<Slate> {
-  jumped = subjects.filter_map(it => if it.outcome is :jumps { it.subject } else { none })
-  log.takes_of(shot.scene.number).filter(slate => {
-    (start, end) = (point(slate, shot.first_line), point(slate, shot.last_line))
-    log.has_note_at(slate, end.line)
-      and jumped.all(subject => outcome(log, subject, from, start) is not :unlogged)
-      and not is_jump(log, from, start)
-      and not (next is some(to) and is_jump(log, end, to))
-  })
+  proved require from.scene.number == shot.scene.number
+  proved require are_the_subjects(subjects, log.notes, from, shot.start())
+  claim are_all_that_mend(result, log.notes, from, shot, next)
+
+  candidates = log.takes_of(shot.scene.number)
+  prove every slate: Slate {
+    if would_mend(log.notes, slate, from, shot, next) { candidates.has(slate) }
+  }
+
+  var found = List<Slate>()
+  for at, slate in candidates {
+    invariant found.all_distinct(it => it) and every it in found { candidates[..at].has(it) }
+    invariant every it in found { would_mend(log.notes, it, from, shot, next) }
+    invariant every it in candidates[..at] {
+      if would_mend(log.notes, it, from, shot, next) { found.has(it) }
+    }
+
+    if mends(log, slate, from, shot, next, subjects) { found.push(slate) }
+  }
+
+  found
+}
+
+fn mends(
+  log: Printed,
+  slate: Slate,
+  from: Point,
+  shot: Shot,
+  next: Shot?,
+  subjects: [Comparison],
+) -> Bool {
+  proved require slate.scene.number == shot.scene.number
+  proved require are_the_subjects(subjects, log.notes, from, shot.start())
+  claim result == would_mend(log.notes, slate, from, shot, next)
+
+  (start, end) = (point(slate, shot.first_line), point(slate, shot.last_line))
+  log.has_note_at(slate, end.line)
+    and subjects.all(
+      it => it.outcome is not :jumps or outcome(log, it.subject, from, start) is not :unlogged
+    )
+    and not is_jump(log, from, start)
+    and not (next is some(later) and is_jump(log, end, later.start()))
 }
 
 // A subject can only jump if both sides have it, so it's enough to look at one side's.
 fn is_jump(log: Printed, from: Point, to: Point) -> Bool {
+  claim result == has_jump(log.notes, from, to)
+
   are_one_scene(from.scene, to.scene)
     and log.subjects_at(from.slate(), from.line)
       .any(subject => outcome(log, subject, from, to) is :jumps)
@@ -261,6 +301,65 @@ pub spec fn are_alike(
         and shows(notes, subject, other, other_line, note.character, note.value)
     }
   }
+}
+
+pub spec fn has_jump(notes: [Note], from: Point, to: Point) -> Bool {
+  from.scene.number == to.scene.number
+    and any subject: Subject { outcome_by_rule(notes, subject, from, to) is :jumps }
+}
+
+pub spec fn has_the_offers(cut: Cut, notes: [Note], shot: Shot, next: Shot?) -> Bool {
+  if cut.verdict is not :jumps { return cut.instead.is_empty() }
+  are_all_that_mend(cut.instead, notes, cut.from, shot, next)
+}
+
+pub spec fn are_all_that_mend(
+  slates: [Slate],
+  notes: [Note],
+  from: Point,
+  shot: Shot,
+  next: Shot?,
+) -> Bool {
+  (every slate in slates { would_mend(notes, slate, from, shot, next) })
+    and (every slate: Slate {
+      if would_mend(notes, slate, from, shot, next) { slates.has(slate) }
+    })
+    and slates.all_distinct(slate => slate)
+}
+
+pub spec fn would_mend(notes: [Note], slate: Slate, from: Point, shot: Shot, next: Shot?) -> Bool {
+  opaque
+  other = Shot { ..shot, scene: slate.scene, take_number: slate.take_number }
+  slate.scene.number == shot.scene.number
+    and (any note in notes { is_at(note, slate, shot.last_line) })
+    and not has_jump(notes, from, other.start())
+    and (every subject: Subject {
+      if outcome_by_rule(notes, subject, from, shot.start()) is :jumps {
+        outcome_by_rule(notes, subject, from, other.start()) is not :unlogged
+      }
+    })
+    and if next is some(later) { not has_jump(notes, other.end(), later.start()) }
+}
+
+// The harm to rule out: an editor puts an offered take in place of its shot, and finds that it was
+// never printed, or that the list now jumps on one side of it.
+pub proof fn an_offer_leaves_no_jump(
+  log: Printed,
+  shots: [Shot],
+  at: Int,
+  slate: Slate,
+  mended: [Shot],
+) {
+  require 1 <= at < shots.size, check_list(log, shots)[at - 1].instead.has(slate)
+  require mended == shots.with_item_at(at, Shot {
+    ..shots[at],
+    scene: slate.scene,
+    take_number: slate.take_number,
+  })
+
+  claim any note in log.notes { note.is_circled and slate_of(note) == slate }
+  claim check_list(log, mended)[at - 1].verdict is not :jumps
+  claim if at + 1 < shots.size { check_list(log, mended)[at].verdict is not :jumps }
 }
 
 // The harm to rule out: an editor is told that a cut is clean, when something on one side of it
