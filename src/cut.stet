@@ -169,7 +169,6 @@ fn replacements(
   var found = List<Slate>()
   for at, slate in candidates {
     invariant found.all_distinct(it => it) and every it in found { candidates[..at].has(it) }
-    invariant every it in found { would_mend(log.notes, it, from, shot, next) }
     invariant every it in candidates[..at] {
       if would_mend(log.notes, it, from, shot, next) { found.has(it) }
     }
@@ -360,6 +359,12 @@ pub proof fn an_offer_leaves_no_jump(
   claim any note in log.notes { note.is_circled and slate_of(note) == slate }
   claim check_list(log, mended)[at - 1].verdict is not :jumps
   claim if at + 1 < shots.size { check_list(log, mended)[at].verdict is not :jumps }
+
+  // The offer ruled out a jump at these points, and a verdict never makes one up.
+  prove would_mend(log.notes, slate, shots[at - 1].end(), shots[at], shots.get(at + 1))
+  prove every cut in check_list(log, mended) {
+    if cut.verdict is :jumps { has_jump(log.notes, cut.from, cut.to) }
+  }
 }
 
 // The harm to rule out: an editor is told that a cut is clean, when something on one side of it
