@@ -19,11 +19,12 @@ pub type Printed {
   claim every note in @notes { note.is_circled }
   claim is_arranged(@takes, @notes)
 
-// This may be given any notes, circled or not, in any order.
-pub fn Printed.new(notes: [Note]) -> Printed {
-  claim result.notes == notes.filter(note => note.is_circled)
+// This may be given any notes, circled or not, in any order. It takes them, since a request has no
+// room for another copy of a long film's.
+pub fn Printed.new(take notes: List<Note>) -> Printed {
+  claim result.notes == (old notes).filter(note => note.is_circled)
 
-  arrange(notes.filter(note => note.is_circled))
+  arrange(notes.into_filtered(note => note.is_circled))
 }
 
 fn arrange(circled: [Note]) -> Printed {
@@ -207,7 +208,7 @@ spec fn is_arranged(takes: Map<Slate, Map<Subject, List<Note>>>, notes: [Note]) 
 
 // The harm to rule out: something that was never printed changes what an editor is told. A cut list
 // is checked against nothing but a Printed, which is the same whatever notes uncircled takes have.
-pub proof fn uncircled_notes_change_nothing(notes: [Note], others: [Note]) {
+pub proof fn uncircled_notes_change_nothing(notes: List<Note>, others: List<Note>) {
   require identical(notes.filter(note => note.is_circled), others.filter(note => note.is_circled))
   claim identical(Printed(notes), Printed(others))
 }

@@ -130,7 +130,8 @@ fn ask_about_cuts(
     read_setups(edit tx, member, scenes)
   })
 
-  cuts = request.compute(() => cut.check_list(Printed(notes), asked.shots))
+  log = Printed(notes)
+  cuts = request.compute(() => cut.check_list(log, asked.shots))
   queries.record(member, :cuts, asked, CutsAnswer { cuts })
 }
 
