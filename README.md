@@ -1,6 +1,6 @@
 # Printed Take Lookup
 
-An HTTP service on Postgres for a film's continuity notes. The script supervisor logs props, costumes and eyelines for each take. Crew sign in and ask about them, and get answers from circled takes only, with every place where those takes disagree.
+An HTTP service on Postgres for a film's continuity notes. The script supervisor logs props, costumes and eyelines for each take. Crew sign in and ask about them, and get answers from circled takes only, with every place where those takes disagree. Editors can send a cut list, and learn which cuts jump and which takes would mend them.
 
 ## Running it
 Build it with `stet build`, and give it a Postgres database, version 14 or later. It makes its own tables and its first admin, and listens on 127.0.0.1:8080 unless `HOST` or `PORT` is set.
@@ -35,7 +35,7 @@ The last answer is:
         {"character":"anna","value":"right","takes":[2]}]}]}
 
 ## Notes
-A note has a `kind`, a `character`, a `first_line` and a `last_line`, and these. Takes are compared within a scene, on one *subject* at a time. Two takes *disagree* at a line if both have a note on the subject there, and one has a value that the other lacks.
+A note has a `kind`, a `character`, a `first_line` and a `last_line`, and these. Takes are compared on one *subject* at a time, and only within one label, except in a cut list. Two takes *disagree* at a line if both have a note on the subject there, and one has a value that the other lacks.
 
 | `kind` | `item` | `value` | Its subject |
 |-|-|-|-|
@@ -53,6 +53,7 @@ The roles are `crew`, `supervisor` and `admin`, and each may do all that the one
 | Crew | `POST /questions/line` | scene, line, [kind, character, item] | Gives each subject's values at that line, with their takes |
 | Crew | `POST /questions/takes` | [scene, kind, character, item, value] | Lists the takes that show it, and the disagreements about it |
 | Crew | `POST /questions/disagreements` | [scene, kind, character, item] | Lists each stretch of lines on which takes disagree |
+| Crew | `POST /questions/cuts` | shots | Says which cuts jump, and which takes would mend them |
 | Crew | `POST /search` | [filter, sort, limit, after] | Finds notes on circled takes |
 | Crew | `GET /queries` | | Lists your questions and searches, or for an admin, everyone's |
 | Crew | `GET /takes` | [?scene=] | Lists takes in script order |
@@ -71,24 +72,64 @@ Lists of takes, notes and queries come in pages: pass `limit`, and a page's `nex
 
 A `filter` compares `scene`, `take`, `kind`, `character`, `item`, `prop`, `value`, `first_line`, `last_line`, `author` or `id` by `=`, `!=`, `<`, `<=`, `>`, `>=`, `in (…)`, `contains`, `starts_with` or `like`, joined by `and`, `or` and `not`. `prop` is a prop note's item, and null for other notes. A `sort` lists the same fields, with `-` for descending.
 
+## Cut lists
+`shots` is 2 to 500 of `{scene, take, first_line, last_line}`, in screen order. They may skip lines, go back or reuse a take. If a shot's lines are backward, or its take doesn't exist or isn't circled, the list gets 400, with an error such as `shot 2 isn't circled`. That names the first such shot, counting from 1.
+
+With the two takes above:
+
+    call POST /questions/cuts '{"shots":[
+      {"scene":"12A","take":1,"first_line":38,"last_line":42},
+      {"scene":"12A","take":2,"first_line":43,"last_line":45}]}'
+
+The answer has a cut for each two neighboring shots:
+
+    {"asked_by":"admin","cuts":[{
+      "from":{"scene":"12A","take":1,"line":42},"to":{"scene":"12A","take":2,"line":43},
+      "verdict":"jumps",
+      "subjects":[{"subject":{"kind":"prop","item":"glass"},"result":"jumps",
+        "before":[{"character":"anna","value":"left"}],"after":[{"character":"anna","value":"right"}]}],
+      "instead":[{"scene":"12A","take":1}]}]}
+
+Labels with the same number, such as 12, 12A and 12B, are *setups* of one scene. A cut between different numbers has the verdict `new_scene`, and both of its lists are empty. Otherwise `subjects` has each subject with a note at `from` or at `to`, with all of its values there, and the first `result` that fits:
+
+| `result` | When |
+|-|-|
+| `unlogged` | One side has no note on it |
+| `matches` | Both sides have the same values |
+| `changes` | The change is part of the action: the `to` line is right after the `from` line, at least one of the two takes has notes on it at both lines, and they disagree about it at neither |
+| `jumps` | Anything else |
+
+The verdict is `jumps` if any subject jumps. Otherwise it's `unsure` if any is unlogged or there are none, and otherwise `clean`.
+
+If a cut jumps, `instead` lists each circled take, in any setup of the scene, that could replace the later shot on the same lines. They're in order of label and then number, and the earlier shot's own take may be one. Such a take meets all of these:
+- It has a note, on anything, at that shot's last line.
+- With it, this cut doesn't jump, and no subject that jumped is unlogged.
+- With it, the cut to the next shot, if there is one, doesn't jump.
+
+Each cut is judged against the list as it was sent, so after replacing a shot, send the list again.
+
 ## Limits
 - **The first admin is permanent.** Nobody else can disable them or replace their password, not even an admin who is added later by `ADMIN_NAME`. If they leave, or their password is lost, it takes a change in the database.
-- **Notes have no order within a line.** If the glass goes from left to right during a line in one take, and from right to left in another, both have both values there, and they're said to agree.
-- **Only what's logged is compared.** A take with no note on a subject at a line disagrees with nothing there.
-- **One name means one prop in a scene.** Takes that give it to different people disagree, so two glasses need two names.
+- **Notes have no order within a line.** If the glass goes from left to right during a line in one take, and from right to left in another, both have both values there, and they're said to agree. A cut on such a line has both values on that side too.
+- **Only what's logged is compared.** A take with no note on a subject at a line disagrees with nothing there. A `clean` cut says nothing about what neither side has a note on, and an offered take may leave a cut `unsure`.
+- **One name means one prop in a scene and all of its setups.** Takes that give it to different people disagree, so two glasses need two names.
 - **Some spellings make different names,** whose takes aren't compared: full-width letters, a Cyrillic letter that looks like a Latin one, and Turkish capitals (IŞIK and Işık). Names sort by their bytes, so Émile comes after Zoe.
 - **Suffixes sort as in a dictionary,** so 12AA comes between 12A and 12B, and not after 12Z.
 - **A search only sees circled takes.** A supervisor reads another take's notes from the take itself. Crew can't read those, but can estimate how many there are from the gaps in notes' ids.
 - **An answer has to fit in 256 MB.** One about a whole film of 180,000 notes takes about 2 seconds. It fails with 500 at 400,000 notes, or with thousands of different values for one subject at once. Ask about a scene or an item instead.
+- **A cut list takes longer the more takes there are to try.** 500 shots across a film of 180,000 notes take under a second. With every cut jumping in one scene of 300 circled takes, each with 200 subjects at once, they take about 8 seconds. The request's body may be up to 1 MiB.
 
 ## What's proved
 The proofs about answers begin at the notes that were read from the database, and end before the answer is written as JSON. They take two names to be the same only if they were saved in the same spelling.
 - A note on lines a to b covers line n exactly when a ≤ n ≤ b.
-- Each value and take in an answer comes from a note on a circled take that covers those lines. The answer to each of the three questions is the same, and in the same order, whatever notes the uncircled takes have.
+- In an answer about a line, about disagreements or about which takes show it, each value and take comes from a note on a circled take that covers those lines. That answer is the same, and in the same order, whatever notes the uncircled takes have.
 - An answer about a line has exactly the subjects that have a circled note there on what was asked, once each. It gives all of a subject's values, each once and with each of its takes once, and says whether they disagree.
 - Every line on which circled takes disagree about what was asked is in a reported stretch. On all of its lines, each stretch is a real disagreement about what was asked, with all of its values and takes, once each.
 - A subject's stretches are in the order of their lines and never overlap. Two that touch never have the same list of values and takes.
 - "Which takes show it" lists exactly the matching notes on circled takes, each under its own take. It lists no take twice, and repeats no note.
+- A cut list gets one cut for each two neighboring shots, in order. A cut within a scene has exactly the subjects with a circled note on either side, once each, with all of their values, once each. Its results and its verdict are as described above, so it's never `clean` if a subject jumps or is unlogged.
+- `instead` has exactly the takes that meet the conditions above, once each, and is empty unless the cut jumps. If one is put in place of its shot, with the same notes and the other shots as they were, neither cut beside it jumps.
+- An offered take is circled, and a list's cuts are the same whatever notes the uncircled takes have.
 
 These are proved too:
 - Scene labels sort by number and then suffix, in a total order that's consistent with equality. The keys that the database sorts them by have that same order, and a label's text reads back as that label.
@@ -101,6 +142,7 @@ The database refuses these writes, whichever program sends them:
 
 ## What's only tested
 - Reading the right notes from the database, writing answers as JSON, and the order of subjects, values and takes. Whole replies are compared with a plain model of three scenes, as notes are logged and deleted and circles change, and with each way to narrow a question (src/model.tests).
+- The same for a cut list, whose whole replies are compared with a model too (src/cut_model.tests). Refusing a list for its length or for a bad shot is only tested as well (src/cut.tests).
 - Search. Its filters, orders and pages are compared with that model too (src/search_model.tests).
 - That a crew member's whole reply to a search or a question, including its cursor or its refusal, is the same whatever the uncircled takes' notes say (src/uncircled.tests). How long a reply takes isn't compared.
 - That an answer is about one moment, even while the log is changing.
