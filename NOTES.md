@@ -21,7 +21,7 @@ None.
 ## Other rules
 - One server holds one film, and its whole crew shares it. Nobody signs up by themselves.
 - An admin sets a member's first password and can replace it, so an admin could sign in as that member. Only the first admin can change another admin.
-- Nobody can disable the first admin or replace their password, not even an admin who is added later by `ADMIN_NAME`.
+- Nobody can disable the first admin, and nobody else can replace their password, not even an admin who is added later by `ADMIN_NAME`.
 - Members are disabled and never removed. Their notes still count.
 - Characters, items and values are kept in lower case, with single spaces, and have 1 to 200 characters. Invisible characters are dropped, and curly quotes, apostrophes and dashes become plain ones. Accents count. Different words are different values, so "open" disagrees with "unbuttoned".
 - Only the spellings in rule 10 are one name. Full-width letters, look-alike letters and Turkish capitals make different names. Names sort by their bytes.
