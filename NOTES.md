@@ -1,7 +1,7 @@
 # Notes
 
 ## Open questions about the spec
-None.
+- Should `instead_earlier` offer a take that mends its cut, but leaves a jump on the cut into the earlier shot? The ticket "Offer takes for the earlier shot too" has two conditions, which would allow that. Rule 12 forbids it, and the ticket doesn't name that rule, so such a take is left out, even if that cut already jumped. For example, with the ticket's log, 12A/1 on 1-10, 12A/1 on 11-20 and 12/1 on 21-30 get an empty `instead_earlier`, where the two conditions alone would give four takes. To offer those, rule 12 would have to be narrowed to `instead`.
 
 ## Rules that must always hold
 1. An answer never draws on a take that isn't circled.
@@ -15,8 +15,9 @@ None.
 9. A take's saved label and its saved sort key name the same scene.
 10. A name's case, spacing, invisible characters and style of quote or dash never hide a disagreement, or make one up.
 11. Every subject logged on either side of a cut within a scene is reported with all its values, and the cut is never called clean if one jumps or is unlogged.
-12. Putting an offered take in place of its shot never leaves a jump on either side of that shot.
+12. Putting an offered take in place of its shot never leaves a jump on either side of that shot. That holds for `instead` and for `instead_earlier`.
 13. An uncircled take is never offered, and its notes never affect an answer.
+14. A take is in `instead_earlier` only if it mends that cut: with it, the cut doesn't jump, and no subject that jumped is unlogged.
 
 ## Other rules
 - One server holds one film, and its whole crew shares it. Nobody signs up by themselves.
@@ -40,7 +41,7 @@ None.
 - A cut list is refused for its first bad shot, whatever is wrong with later ones. If that shot's lines are backward, that's the reason given, even if its take is missing or uncircled too.
 - A shot that can't be read at all, as with line 0 or the label A12, is refused first, as any bad field is. That error gives the field's path, which counts from 0.
 - A shot's lines needn't be ones that its take has notes on.
-- Each offered take mends its own cut with the rest of the list as it was sent. Takes that are offered for two neighboring shots may jump against each other.
+- Each offered take mends its own cut with the rest of the list as it was sent. Takes that are offered for two neighboring shots may jump against each other, and that includes one from each of a cut's two lists.
 - A question that nothing matches gets empty lists, even if there's no such scene.
 - An answer comes whole and never in pages. A film is taken to have fewer than 400,000 circled notes, and a question that's too large fails.
 - A search doesn't see takes that aren't circled. A supervisor reads such a take's notes from the take itself.
