@@ -29,6 +29,7 @@ pub data Cut is Json {
   verdict: Verdict,
   subjects: List<Comparison>,
   instead: List<Slate>,
+  instead_earlier: List<Slate>,
 }
 
 pub fn Shot.slate(self) -> Slate { Slate { scene: @scene, take_number: @take_number } }
@@ -58,26 +59,31 @@ pub fn check_list(log: Printed, shots: [Shot]) -> List<Cut> {
 
   var cuts = List<Cut>()
   for at in 1..shots.size {
-    cuts.push(check_cut(log, shots[at - 1].end(), shots[at], shots.get(at + 1)))
+    cuts.push(check_cut(log, shots.get(at - 2), shots[at - 1], shots[at], shots.get(at + 1)))
   }
 
   cuts
 }
 
-// Checks the cut into `shot`. `next` is the shot after it, if there is one.
-fn check_cut(log: Printed, from: Point, shot: Shot, next: Shot?) -> Cut {
-  claim result.from == from and result.to == shot.start() and is_exact(result, log.notes)
-  claim has_the_offers(result, log.notes, shot, next)
+// Checks the cut from `earlier` to `later`. `previous` and `next` are the shots around those two.
+fn check_cut(log: Printed, previous: Shot?, earlier: Shot, later: Shot, next: Shot?) -> Cut {
+  claim result.from == earlier.end() and result.to == later.start() and is_exact(result, log.notes)
+  claim has_the_offers(result, log.notes, later, next)
 
-  to = shot.start()
+  (from, to) = (earlier.end(), later.start())
   if not are_one_scene(from.scene, to.scene) {
-    return Cut { from, to, verdict: :new_scene, subjects: [], instead: [] }
+    return Cut { from, to, verdict: :new_scene, subjects: [], instead: [], instead_earlier: [] }
   }
 
   subjects = compare(log, from, to)
   verdict = verdict_of(subjects)
-  instead = if verdict is :jumps { replacements(log, from, shot, next, subjects) } else { [] }
-  Cut { from, to, verdict, subjects, instead }
+  if verdict is not :jumps {
+    return Cut { from, to, verdict, subjects, instead: [], instead_earlier: [] }
+  }
+
+  instead = replacements(log, from, later, next, subjects)
+  instead_earlier = earlier_replacements(log, previous, earlier, to, subjects)
+  Cut { from, to, verdict, subjects, instead, instead_earlier }
 }
 
 fn compare(log: Printed, from: Point, to: Point) -> List<Comparison> {
@@ -149,7 +155,8 @@ fn has_value_of(note: Note, notes: [Note], line: Line) -> Bool {
   notes.any(it => it.covers(line) and it.character == note.character and it.value == note.value)
 }
 
-// Returns each take that could replace the shot on its lines, and mend the cut that has `subjects`.
+// Returns each take that could replace the shot on its lines, and mend the cut into it, which has
+// `subjects`.
 fn replacements(
   log: Printed,
   from: Point,
@@ -198,6 +205,36 @@ fn mends(
     )
     and not is_jump(log, from, start)
     and not (next is some(later) and is_jump(log, end, later.start()))
+}
+
+// Returns each take that could replace the shot on its lines, and mend the cut out of it, which has
+// `subjects`.
+fn earlier_replacements(
+  log: Printed,
+  previous: Shot?,
+  shot: Shot,
+  to: Point,
+  subjects: [Comparison],
+) -> List<Slate> {
+  log.takes_of(shot.scene.number)
+    .filter(slate => mends_earlier(log, slate, previous, shot, to, subjects))
+}
+
+fn mends_earlier(
+  log: Printed,
+  slate: Slate,
+  previous: Shot?,
+  shot: Shot,
+  to: Point,
+  subjects: [Comparison],
+) -> Bool {
+  (start, end) = (point(slate, shot.first_line), point(slate, shot.last_line))
+  log.has_note_at(slate, start.line)
+    and subjects.all(
+      it => it.outcome is not :jumps or outcome(log, it.subject, end, to) is not :unlogged
+    )
+    and not is_jump(log, end, to)
+    and not (previous is some(before) and is_jump(log, before.end(), start))  // NOTES.md, rule 12
 }
 
 // A subject can only jump if both sides have it, so it's enough to look at one side's.

@@ -90,7 +90,8 @@ test "a glass that changes hands between the master and its coverage jumps" {
         + `"before":[{"character":"anna","value":"buttoned"}],`
         + `"after":[{"character":"anna","value":"buttoned"}]}],`
         + `"instead":[{"scene":"12","take":1},{"scene":"12A","take":2},`
-        + `{"scene":"12B","take":1},{"scene":"12C","take":1}]}]}`
+        + `{"scene":"12B","take":1},{"scene":"12C","take":1}],`
+        + `"instead_earlier":[{"scene":"12A","take":1}]}]}`
   })
 }
 
@@ -154,9 +155,15 @@ test "a side with two values has them both reported" {
 
 // Puts the takes that are offered for each cut in a line, as in "12/1 12A/2".
 fn offers(client: TestClient, shots: Str) -> List<Text> {
-  json.decode<List<Cut>>(ask(client, shots).json_at("cuts"))
-    .map(cut => cut.instead.map(it => "{it.scene}/{it.take_number}").join(" "))
+  json.decode<List<Cut>>(ask(client, shots).json_at("cuts")).map(cut => in_a_line(cut.instead))
 }
+
+fn earlier_offers(client: TestClient, shots: Str) -> List<Text> {
+  json.decode<List<Cut>>(ask(client, shots).json_at("cuts"))
+    .map(cut => in_a_line(cut.instead_earlier))
+}
+
+fn in_a_line(slates: [Slate]) -> Text { slates.map(it => "{it.scene}/{it.take_number}").join(" ") }
 
 test "a take is offered only while it's circled" {
   with_server(() => {
@@ -200,6 +207,96 @@ test "a take isn't offered if it mends one subject and makes another jump" {
     (sam, ed) = shoot_setups()
     _ = log(sam, "12C", 1, "costume anna jacket open", 1, 30)
     expect offers(ed, "12/1 1-20, 12A/1 21-30") == ["12/1 12A/2 12B/1"]
+  })
+}
+
+test "takes are offered for the earlier shot too, and only while they're circled" {
+  with_server(() => {
+    (sam, ed) = shoot_setups()
+    shots = "12A/1 1-20, 12/1 21-30, 12B/1 31-40"
+    reply = ask(ed, shots)
+    expect column(reply, "cuts", "verdict") == ["jumps", "clean"]
+    expect reply.json_at("cuts.0.instead") == "[]"
+    expect reply.json_at("cuts.0.instead_earlier")
+      == `[{"scene":"12","take":1},{"scene":"12A","take":2},`
+        + `{"scene":"12B","take":1},{"scene":"12C","take":1}]`
+    expect reply.json_at("cuts.1.instead") == "[]"
+    expect reply.json_at("cuts.1.instead_earlier") == "[]"
+
+    _ = put_take(sam, "12A", 3, true)
+    expect earlier_offers(ed, shots) == ["12/1 12A/2 12A/3 12B/1 12C/1", ""]
+    _ = put_take(sam, "12B", 1, false)
+    expect earlier_offers(ed, "12A/1 1-20, 12/1 21-30") == ["12/1 12A/2 12A/3 12C/1"]
+  })
+}
+
+test "a take is offered for the earlier shot if the subject that jumped matches or changes" {
+  with_server(() => {
+    (_, ed) = shoot_setups()
+    shots = "12B/1 1-41, 12A/2 42-60"
+    expect in_brief(ed, shots) == ["jumps: glass jumps, jacket matches"]
+    expect offers(ed, shots) == ["12B/1"] and earlier_offers(ed, shots) == ["12/1 12A/1 12A/2"]
+    for (source, result) in [("12/1", "changes"), ("12A/1", "matches"), ("12A/2", "changes")] {
+      expect in_brief(ed, "{source} 1-41, 12A/2 42-60") == ["clean: glass {result}, jacket matches"]
+    }
+
+    skipping = "12/1 1-30, 12/1 50-60"
+    expect in_brief(ed, skipping) == ["jumps: glass jumps, jacket matches"]
+    expect offers(ed, skipping) == ["12B/1"] and earlier_offers(ed, skipping) == ["12A/1"]
+  })
+}
+
+test "a take isn't offered for the earlier shot unless it has a note at that shot's first line" {
+  with_server(() => {
+    (sam, ed) = shoot_setups()
+    _ = put_take(sam, "12D", 1, true)
+    _ = log(sam, "12D", 1, "prop anna glass left", 10, 60)
+    expect earlier_offers(ed, "12A/1 10-20, 12/1 21-30") == ["12/1 12A/2 12B/1 12C/1 12D/1"]
+    expect earlier_offers(ed, "12A/1 9-20, 12/1 21-30") == ["12/1 12A/2 12B/1 12C/1"]
+
+    // A note on anything will do.
+    _ = log(sam, "12D", 1, "eyeline ben door", 9, 9)
+    expect earlier_offers(ed, "12A/1 9-20, 12/1 21-30") == ["12/1 12A/2 12B/1 12C/1 12D/1"]
+  })
+}
+
+test "only a cut that jumps has offers for its earlier shot" {
+  with_server(() => {
+    (_, ed) = shoot_setups()
+    shots = "120/1 1-10, 12A/1 11-20, 12B/1 21-30, 12B/2 31-40"
+    expect column(ask(ed, shots), "cuts", "verdict") == ["new_scene", "jumps", "unsure"]
+    expect offers(ed, shots) == ["", "12A/1", ""]
+    expect earlier_offers(ed, shots) == ["", "12/1 12A/2 12B/1 12C/1", ""]
+  })
+}
+
+test "a take isn't offered for the earlier shot if it mends one subject and makes another jump" {
+  with_server(() => {
+    (sam, ed) = shoot_setups()
+    _ = log(sam, "12C", 1, "costume anna jacket open", 1, 30)
+    expect earlier_offers(ed, "12A/1 1-20, 12/1 21-30") == ["12/1 12A/2 12B/1"]
+  })
+}
+
+test "a take isn't offered for the earlier shot if the cut into that shot would jump" {
+  with_server(() => {
+    (_, ed) = shoot_setups()
+
+    // Four takes would mend the second cut, but each would make the first one jump.
+    moved = "12A/1 1-10, 12A/1 11-20, 12/1 21-30"
+    expect column(ask(ed, moved), "cuts", "verdict") == ["clean", "jumps"]
+    expect earlier_offers(ed, moved) == ["", ""]
+
+    // Of the three that would mend this cut, 12A/1 makes a jump with one shot before it. With
+    // another, that cut jumps already, and only 12A/1 mends them both.
+    shots = "12B/1 11-45, 12/1 46-60"
+    expect earlier_offers(ed, shots) == ["12/1 12A/1 12A/2"]
+    expect earlier_offers(ed, "12B/1 1-10, {shots}") == ["", "12/1 12A/2"]
+    expect earlier_offers(ed, "12A/1 1-10, {shots}") == ["12/1 12A/2 12B/1 12C/1", "12A/1"]
+
+    // A cut that's only unsure is no bar.
+    expect earlier_offers(ed, "12B/2 1-10, 12A/1 11-20, 12/1 21-30")
+      == ["", "12/1 12A/2 12B/1 12C/1"]
   })
 }
 

@@ -33,6 +33,7 @@ data Cut is Json {
   verdict: Text,
   subjects: List<Compared>,
   instead: List<Offer> = [],
+  instead_earlier: List<Offer> = [],
 }
 
 fn subject_of(kind: Str, character: Str, item: Str) -> Subject {
@@ -126,6 +127,19 @@ fn would_mend(circled: [Entry], shots: [Shot], at: Int, offer: Offer) -> Bool {
     and (at + 1 == shots.size or judged(circled, other, shots[at + 1]).verdict != "jumps")
 }
 
+fn would_mend_earlier(circled: [Entry], shots: [Shot], at: Int, offer: Offer) -> Bool {
+  other = Shot { ..shots[at], scene: offer.scene, number: offer.number }
+  start = Point { scene: other.scene, number: other.number, line: other.first_line }
+  (sent, mended) =
+    (judged(circled, shots[at], shots[at + 1]), judged(circled, other, shots[at + 1]))
+  jumped = sent.subjects.filter(it => it.outcome == "jumps").map(it => it.subject)
+  number_of(offer.scene) == number_of(shots[at].scene)
+    and circled.any(entry => is_at(entry, start))
+    and mended.verdict != "jumps"
+    and not mended.subjects.any(it => jumped.has(it.subject) and it.outcome == "unlogged")
+    and (at == 0 or judged(circled, shots[at - 1], other).verdict != "jumps")
+}
+
 fn all_takes() -> List<Offer> {
   film.scenes.flat_map(scene => film.take_numbers.map(number => Offer { scene, number }))
 }
@@ -135,7 +149,9 @@ fn cuts(circled: [Entry], shots: [Shot]) -> List<Cut> {
     cut = judged(circled, shots[i], shots[i + 1])
     instead =
       all_takes().filter(it => cut.verdict == "jumps" and would_mend(circled, shots, i + 1, it))
-    Cut { ..cut, instead }
+    instead_earlier =
+      all_takes().filter(it => cut.verdict == "jumps" and would_mend_earlier(circled, shots, i, it))
+    Cut { ..cut, instead, instead_earlier }
   })
 }
 
@@ -169,6 +185,7 @@ fn compare(ed: TestClient, log: Film, edit rng: Rng, count: Int) -> List<Cut> {
 
   for i, cut in expected {
     for offer in cut.instead { expect_no_jump_with(ed, shots, i + 1, offer) }
+    for offer in cut.instead_earlier { expect_no_jump_with(ed, shots, i, offer) }
   }
 
   expected
@@ -176,8 +193,9 @@ fn compare(ed: TestClient, log: Film, edit rng: Rng, count: Int) -> List<Cut> {
 
 // This doesn't use the model. It does what an editor would, and asks again.
 fn expect_no_jump_with(ed: TestClient, shots: [Shot], at: Int, offer: Offer) {
-  var nearby = copy shots[at - 1..min(at + 2, shots.size)]
-  nearby[1] = Shot { ..shots[at], scene: offer.scene, number: offer.number }
+  first = max(at - 1, 0)
+  var nearby = copy shots[first..min(at + 2, shots.size)]
+  nearby[at - first] = Shot { ..shots[at], scene: offer.scene, number: offer.number }
   reply = ed.post("/questions/cuts", json.encode(Question { shots: nearby }))
   expect reply.status() == 200 and not reply.contains("jumps")
 }
@@ -219,5 +237,7 @@ test "long lists agree with that list too, and between them have every kind of a
 
     expect seen.any(cut => cut.instead.size > 1)
     expect seen.any(cut => cut.verdict == "jumps" and cut.instead.is_empty())
+    expect seen.any(cut => cut.instead_earlier.size > 1 and cut.instead.is_empty())
+    expect seen.any(cut => cut.verdict == "jumps" and cut.instead_earlier.is_empty())
   })
 }

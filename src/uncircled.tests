@@ -59,6 +59,9 @@ fn look_everywhere(ed: TestClient) {
 
   // The glass jumps. If take 3 counted, the `late` notes would mend that, and the `early` wouldn't.
   expect cut.ask(ed, "12A/1 1-43, 12A/2 44-44, 12A/1 45-45").text_at("cuts.0.verdict") == "jumps"
+
+  // With the `late` notes, take 3 could replace the earlier shot here.
+  expect cut.ask(ed, "12A/2 44-44, 12A/1 45-45").text_at("cuts.0.verdict") == "jumps"
   for shots in ["12A/1 1-41, 12A/3 42-50", "12A/1 1-41, 13/1 42-50"] {
     expect cut.ask(ed, shots).status() == 400
   }
