@@ -108,11 +108,11 @@ def check_cut_list(client, scenes):
         for earlier, later in zip(shots, shots[1:])
     ]
     for cut in cuts[::2]:
+        setups = [scene for scene in scenes if number(scene) == number(cut["to"]["scene"])]
         assert cut["instead"] == [
-            {"scene": scene, "take": take}
-            for scene in scenes if number(scene) == number(cut["to"]["scene"])
-            for take in range(2, TAKES)
+            {"scene": scene, "take": take} for scene in setups for take in range(2, TAKES)
         ]
+        assert cut["instead_earlier"] == [{"scene": scene, "take": 1} for scene in setups]
 
     # A whole page of the longest lists can be read back.
     for _ in range(100):
