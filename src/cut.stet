@@ -131,17 +131,21 @@ fn outcome(log: Printed, subject: Subject, from: Point, to: Point) -> Outcome {
   earlier = log.notes_on(from.slate(), subject)
   later = log.notes_on(to.slate(), subject)
   proof groups_stand_for_all(earlier, later, log.notes, subject, from, to)
-  if not any_covers(earlier, from.line) or not any_covers(later, to.line) { return :unlogged }
-  if have_same_values(earlier, from.line, later, to.line) { return :matches }
-
-  is_in_the_action = to.line == from.line + 1
-    and (any_covers(earlier, to.line) or any_covers(later, from.line))
-    and not disagree_at(earlier, later, from.line)
-    and not disagree_at(earlier, later, to.line)
-  if is_in_the_action { :changes } else { :jumps }
+  outcome_of(earlier, from.line, later, to.line)
 }
 
 // Each list is one take's notes on the same subject.
+fn outcome_of(earlier: [Note], from: Line, later: [Note], to: Line) -> Outcome {
+  if not any_covers(earlier, from) or not any_covers(later, to) { return :unlogged }
+  if have_same_values(earlier, from, later, to) { return :matches }
+
+  is_in_the_action = to == from + 1
+    and (any_covers(earlier, to) or any_covers(later, from))
+    and not disagree_at(earlier, later, from)
+    and not disagree_at(earlier, later, to)
+  if is_in_the_action { :changes } else { :jumps }
+}
+
 fn disagree_at(one: [Note], other: [Note], line: Line) -> Bool {
   any_covers(one, line) and any_covers(other, line) and not have_same_values(one, line, other, line)
 }
@@ -200,9 +204,7 @@ fn mends(
 
   (start, end) = (point(slate, shot.first_line), point(slate, shot.last_line))
   log.has_note_at(slate, end.line)
-    and subjects.all(
-      it => it.outcome is not :jumps or outcome(log, it.subject, from, start) is not :unlogged
-    )
+    and logs_what_jumped(log, start, subjects)
     and not is_jump(log, from, start)
     and not (next is some(later) and is_jump(log, end, later.start()))
 }
@@ -230,20 +232,32 @@ fn mends_earlier(
 ) -> Bool {
   (start, end) = (point(slate, shot.first_line), point(slate, shot.last_line))
   log.has_note_at(slate, start.line)
-    and subjects.all(
-      it => it.outcome is not :jumps or outcome(log, it.subject, end, to) is not :unlogged
-    )
+    and logs_what_jumped(log, end, subjects)
     and not is_jump(log, end, to)
     and not (previous is some(before) and is_jump(log, before.end(), start))  // NOTES.md, rule 12
 }
 
-// A subject can only jump if both sides have it, so it's enough to look at one side's.
+// The cut's other side has a note on each subject that jumped, so only this one can be unlogged.
+fn logs_what_jumped(log: Printed, side: Point, subjects: [Comparison]) -> Bool {
+  slate = side.slate()
+  subjects.all(
+    it => it.outcome is not :jumps or any_covers(log.notes_on(slate, it.subject), side.line)
+  )
+}
+
+// A subject can only jump if both sides have it, so it's enough to look at one side's. This runs up
+// to four times for each cut and each take of its scene, so it looks the two takes up just once.
 fn is_jump(log: Printed, from: Point, to: Point) -> Bool {
   claim result == has_jump(log.notes, from, to)
 
-  are_one_scene(from.scene, to.scene)
-    and log.subjects_at(from.slate(), from.line)
-      .any(subject => outcome(log, subject, from, to) is :jumps)
+  if not are_one_scene(from.scene, to.scene) { return false }
+  before = log.groups_of(from.slate()) else return false
+  after = log.groups_of(to.slate()) else return false
+  before.any(
+    (subject, earlier) => any_covers(earlier, from.line)
+      and after.get(subject) is some(later)
+      and outcome_of(earlier, from.line, later, to.line) is :jumps
+  )
 }
 
 // ## The rules, in the spec's terms

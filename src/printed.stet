@@ -76,6 +76,13 @@ pub fn Printed.has_note_at(self, slate: Slate, line: Int) -> Bool {
   groups.any((_, group) => any_covers(group, line))
 }
 
+// Returns the take's notes under their subjects, or none if it has no notes.
+pub fn Printed.groups_of(self, slate: Slate) -> read Map<Subject, List<Note>>? {
+  from self
+
+  @takes.get(slate)
+}
+
 // Returns the take's notes on the subject, at any lines.
 pub fn Printed.notes_on(self, slate: Slate, subject: Subject) -> [Note] {
   from self
