@@ -57,6 +57,10 @@ pub fn check_list(log: Printed, shots: [Shot]) -> List<Cut> {
     has_the_offers(cut, log.notes, shots[i + 1], shots.get(i + 2))
   }
 
+  claim every i, cut in result {
+    has_the_earlier_offers(cut, log.notes, shots.get(i - 1), shots[i])
+  }
+
   var cuts = List<Cut>()
   for at in 1..shots.size {
     cuts.push(check_cut(log, shots.get(at - 2), shots[at - 1], shots[at], shots.get(at + 1)))
@@ -69,6 +73,7 @@ pub fn check_list(log: Printed, shots: [Shot]) -> List<Cut> {
 fn check_cut(log: Printed, previous: Shot?, earlier: Shot, later: Shot, next: Shot?) -> Cut {
   claim result.from == earlier.end() and result.to == later.start() and is_exact(result, log.notes)
   claim has_the_offers(result, log.notes, later, next)
+  claim has_the_earlier_offers(result, log.notes, previous, earlier)
 
   (from, to) = (earlier.end(), later.start())
   if not are_one_scene(from.scene, to.scene) {
@@ -130,7 +135,7 @@ fn outcome(log: Printed, subject: Subject, from: Point, to: Point) -> Outcome {
 
   earlier = log.notes_on(from.slate(), subject)
   later = log.notes_on(to.slate(), subject)
-  proof groups_stand_for_all(earlier, later, log.notes, subject, from, to)
+  proof groups_give_the_outcome(earlier, later, log.notes, subject, from, to)
   outcome_of(earlier, from.line, later, to.line)
 }
 
@@ -218,8 +223,16 @@ fn earlier_replacements(
   to: Point,
   subjects: [Comparison],
 ) -> List<Slate> {
-  log.takes_of(shot.scene.number)
-    .filter(slate => mends_earlier(log, slate, previous, shot, to, subjects))
+  proved require to.scene.number == shot.scene.number
+  proved require are_the_subjects(subjects, log.notes, shot.end(), to)
+  claim are_all_that_mend_earlier(result, log.notes, previous, shot, to)
+
+  candidates = log.takes_of(shot.scene.number)
+  prove every slate: Slate {
+    if would_mend_earlier(log.notes, slate, previous, shot, to) { candidates.has(slate) }
+  }
+
+  candidates.filter(slate => mends_earlier(log, slate, previous, shot, to, subjects))
 }
 
 fn mends_earlier(
@@ -230,6 +243,10 @@ fn mends_earlier(
   to: Point,
   subjects: [Comparison],
 ) -> Bool {
+  proved require slate.scene.number == shot.scene.number
+  proved require are_the_subjects(subjects, log.notes, shot.end(), to)
+  claim result == would_mend_earlier(log.notes, slate, previous, shot, to)
+
   (start, end) = (point(slate, shot.first_line), point(slate, shot.last_line))
   log.has_note_at(slate, start.line)
     and logs_what_jumped(log, end, subjects)
@@ -239,6 +256,10 @@ fn mends_earlier(
 
 // The cut's other side has a note on each subject that jumped, so only this one can be unlogged.
 fn logs_what_jumped(log: Printed, side: Point, subjects: [Comparison]) -> Bool {
+  claim result == every it in subjects {
+    if it.outcome is :jumps { is_logged(log.notes, it.subject, side.slate(), side.line) }
+  }
+
   slate = side.slate()
   subjects.all(
     it => it.outcome is not :jumps or any_covers(log.notes_on(slate, it.subject), side.line)
@@ -253,6 +274,23 @@ fn is_jump(log: Printed, from: Point, to: Point) -> Bool {
   if not are_one_scene(from.scene, to.scene) { return false }
   before = log.groups_of(from.slate()) else return false
   after = log.groups_of(to.slate()) else return false
+  prove every subject, earlier in before {
+    if after.get(subject) is some(later) {
+      outcome_of(earlier, from.line, later, to.line)
+        == outcome_by_rule(log.notes, subject, from, to)
+    }
+  } by {
+    if after.get(subject) is some(later) {
+      groups_give_the_outcome(earlier, later, log.notes, subject, from, to)
+    }
+  }
+
+  prove every subject: Subject {
+    if outcome_by_rule(log.notes, subject, from, to) is :jumps {
+      before.has(subject) and after.has(subject)
+    }
+  }
+
   before.any(
     (subject, earlier) => any_covers(earlier, from.line)
       and after.get(subject) is some(later)
@@ -391,6 +429,45 @@ pub spec fn would_mend(notes: [Note], slate: Slate, from: Point, shot: Shot, nex
     and if next is some(later) { not has_jump(notes, other.end(), later.start()) }
 }
 
+pub spec fn has_the_earlier_offers(cut: Cut, notes: [Note], previous: Shot?, shot: Shot) -> Bool {
+  if cut.verdict is not :jumps { return cut.instead_earlier.is_empty() }
+  are_all_that_mend_earlier(cut.instead_earlier, notes, previous, shot, cut.to)
+}
+
+pub spec fn are_all_that_mend_earlier(
+  slates: [Slate],
+  notes: [Note],
+  previous: Shot?,
+  shot: Shot,
+  to: Point,
+) -> Bool {
+  (every slate in slates { would_mend_earlier(notes, slate, previous, shot, to) })
+    and (every slate: Slate {
+      if would_mend_earlier(notes, slate, previous, shot, to) { slates.has(slate) }
+    })
+    and slates.all_distinct(slate => slate)
+}
+
+pub spec fn would_mend_earlier(
+  notes: [Note],
+  slate: Slate,
+  previous: Shot?,
+  shot: Shot,
+  to: Point,
+) -> Bool {
+  opaque
+  other = Shot { ..shot, scene: slate.scene, take_number: slate.take_number }
+  slate.scene.number == shot.scene.number
+    and (any note in notes { is_at(note, slate, shot.first_line) })
+    and not has_jump(notes, other.end(), to)
+    and (every subject: Subject {
+      if outcome_by_rule(notes, subject, shot.end(), to) is :jumps {
+        outcome_by_rule(notes, subject, other.end(), to) is not :unlogged
+      }
+    })
+    and if previous is some(before) { not has_jump(notes, before.end(), other.start()) }
+}
+
 // The harm to rule out: an editor puts an offered take in place of its shot, and finds that it was
 // never printed, or that the list now jumps on one side of it.
 pub proof fn an_offer_leaves_no_jump(
@@ -413,6 +490,31 @@ pub proof fn an_offer_leaves_no_jump(
 
   // The offer ruled out a jump at these points, and a verdict never makes one up.
   prove would_mend(log.notes, slate, shots[at - 1].end(), shots[at], shots.get(at + 1))
+  prove every cut in check_list(log, mended) {
+    if cut.verdict is :jumps { has_jump(log.notes, cut.from, cut.to) }
+  }
+}
+
+// The same harm, from a take that's offered for the earlier shot.
+pub proof fn an_earlier_offer_leaves_no_jump(
+  log: Printed,
+  shots: [Shot],
+  at: Int,
+  slate: Slate,
+  mended: [Shot],
+) {
+  require 0 <= at < shots.size - 1, check_list(log, shots)[at].instead_earlier.has(slate)
+  require mended == shots.with_item_at(at, Shot {
+    ..shots[at],
+    scene: slate.scene,
+    take_number: slate.take_number,
+  })
+
+  claim any note in log.notes { note.is_circled and slate_of(note) == slate }
+  claim check_list(log, mended)[at].verdict is not :jumps
+  claim if at > 0 { check_list(log, mended)[at - 1].verdict is not :jumps }
+
+  prove would_mend_earlier(log.notes, slate, shots.get(at - 1), shots[at], shots[at + 1].start())
   prove every cut in check_list(log, mended) {
     if cut.verdict is :jumps { has_jump(log.notes, cut.from, cut.to) }
   }

@@ -79,6 +79,13 @@ pub fn Printed.has_note_at(self, slate: Slate, line: Int) -> Bool {
 // Returns the take's notes under their subjects, or none if it has no notes.
 pub fn Printed.groups_of(self, slate: Slate) -> read Map<Subject, List<Note>>? {
   from self
+  claim if result is some(groups) {
+    every subject, group in groups { is_group(group, @notes, slate, subject) }
+  }
+
+  claim every note in @notes {
+    if is_on(note, slate) { result is some(groups) and groups.has(subject_of(note)) }
+  }
 
   @takes.get(slate)
 }

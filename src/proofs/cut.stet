@@ -27,3 +27,18 @@ proof fn groups_stand_for_all(
     }
   }
 }
+
+proof fn groups_give_the_outcome(
+  earlier: [Note],
+  later: [Note],
+  notes: [Note],
+  subject: Subject,
+  from: Point,
+  to: Point,
+) {
+  require is_group(earlier, notes, from.slate(), subject),
+    is_group(later, notes, to.slate(), subject)
+  claim outcome_of(earlier, from.line, later, to.line) == outcome_by_rule(notes, subject, from, to)
+
+  groups_stand_for_all(earlier, later, notes, subject, from, to)
+}
