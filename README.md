@@ -88,9 +88,9 @@ The answer has a cut for each two neighboring shots:
       "verdict":"jumps",
       "subjects":[{"subject":{"kind":"prop","item":"glass"},"result":"jumps",
         "before":[{"character":"anna","value":"left"}],"after":[{"character":"anna","value":"right"}]}],
-      "instead":[{"scene":"12A","take":1}]}]}
+      "instead":[{"scene":"12A","take":1}],"instead_earlier":[]}]}
 
-Labels with the same number, such as 12, 12A and 12B, are *setups* of one scene. A cut between different numbers has the verdict `new_scene`, and both of its lists are empty. Otherwise `subjects` has each subject with a note at `from` or at `to`, with all of its values there, and the first `result` that fits:
+Labels with the same number, such as 12, 12A and 12B, are *setups* of one scene. A cut between different numbers has the verdict `new_scene`, and all of its lists are empty. Otherwise `subjects` has each subject with a note at `from` or at `to`, with all of its values there, and the first `result` that fits:
 
 | `result` | When |
 |-|-|
@@ -106,7 +106,12 @@ If a cut jumps, `instead` lists each circled take, in any setup of the scene, th
 - With it, this cut doesn't jump, and no subject that jumped is unlogged.
 - With it, the cut to the next shot, if there is one, doesn't jump.
 
-Each cut is judged against the list as it was sent, so after replacing a shot, send the list again.
+Often the earlier shot is the odd one out, so `instead_earlier` lists the circled takes that could replace that one on the same lines. They're in the same order, and the later shot's own take may be one. Such a take meets all of these:
+- It has a note, on anything, at that shot's first line. Above, take 2 has none at line 38.
+- With it, this cut doesn't jump, and no subject that jumped is unlogged.
+- With it, the cut from the previous shot, if there is one, doesn't jump.
+
+Both lists are always there, and are empty unless the cut jumps. Each cut is judged against the list as it was sent, so pick a take from one list or the other, and then send the cut list again.
 
 ## Limits
 - **The first admin is permanent.** Nobody else can disable them or replace their password, not even an admin who is added later by `ADMIN_NAME`. If they leave, or their password is lost, it takes a change in the database.
@@ -117,7 +122,7 @@ Each cut is judged against the list as it was sent, so after replacing a shot, s
 - **Suffixes sort as in a dictionary,** so 12AA comes between 12A and 12B, and not after 12Z.
 - **A search only sees circled takes.** A supervisor reads another take's notes from the take itself. Crew can't read those, but can estimate how many there are from the gaps in notes' ids.
 - **An answer has to fit in 256 MB.** One about a whole film of 180,000 notes takes about 2 seconds. It fails with 500 at 400,000 notes, or with thousands of different values for one subject at once. Ask about a scene or an item instead.
-- **A cut list takes longer the more takes there are to try.** 500 shots across a film of 180,000 notes take under a second. With every cut jumping in one scene of 300 circled takes, each with 200 subjects at once, they take about 8 seconds. The request's body may be up to 1 MiB.
+- **A cut list takes longer the more takes there are to try.** 500 shots across a film of 180,000 notes take under a second. With every cut jumping in one scene of 300 circled takes, each with 200 subjects at once, they take about 20 seconds, and a list that takes over 30 fails with 503. The request's body may be up to 1 MiB.
 
 ## What's proved
 The proofs about answers begin at the notes that were read from the database, and end before the answer is written as JSON. They take two names to be the same only if they were saved in the same spelling.
@@ -128,7 +133,7 @@ The proofs about answers begin at the notes that were read from the database, an
 - A subject's stretches are in the order of their lines and never overlap. Two that touch never have the same list of values and takes.
 - "Which takes show it" lists exactly the matching notes on circled takes, each under its own take. It lists no take twice, and repeats no note.
 - A cut list gets one cut for each two neighboring shots, in order. A cut within a scene has exactly the subjects with a circled note on either side, once each, with all of their values, once each. Its results and its verdict are as described above, so it's never `clean` if a subject jumps or is unlogged.
-- `instead` has exactly the takes that meet the conditions above, once each, and is empty unless the cut jumps. If one is put in place of its shot, with the same notes and the other shots as they were, neither cut beside it jumps.
+- `instead` and `instead_earlier` have exactly the takes that meet their conditions above, once each, and are empty unless the cut jumps. If one of those takes is put in place of its shot, with the same notes and the other shots as they were, neither cut beside it jumps.
 - An offered take is circled, and a list's cuts are the same whatever notes the uncircled takes have.
 
 These are proved too:
