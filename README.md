@@ -125,20 +125,32 @@ Both lists are always there, and are empty unless the cut jumps. Each cut is jud
 - **A cut list takes longer the more takes there are to try.** 500 shots across a film of 180,000 notes take under a second. With every cut jumping in one scene of 300 circled takes, each with 200 subjects at once, they take about 20 seconds, and a list that takes over 30 fails with 503. The request's body may be up to 1 MiB.
 
 ## What's proved
-The proofs about answers begin at the notes that were read from the database, and end before the answer is written as JSON. They take two names to be the same only if they were saved in the same spelling.
-- A note on lines a to b covers line n exactly when a ≤ n ≤ b.
-- In an answer about a line, about disagreements or about which takes show it, each value and take comes from a note on a circled take that covers those lines. That answer is the same, and in the same order, whatever notes the uncircled takes have.
-- An answer about a line has exactly the subjects that have a circled note there on what was asked, once each. It gives all of a subject's values, each once and with each of its takes once, and says whether they disagree.
-- Every line on which circled takes disagree about what was asked is in a reported stretch. On all of its lines, each stretch is a real disagreement about what was asked, with all of its values and takes, once each.
-- A subject's stretches are in the order of their lines and never overlap. Two that touch never have the same list of values and takes.
-- "Which takes show it" lists exactly the matching notes on circled takes, each under its own take. It lists no take twice, and repeats no note.
-- A cut list gets one cut for each two neighboring shots, in order. A cut within a scene has exactly the subjects with a circled note on either side, once each, with all of their values, once each. Its results and its verdict are as described above, so it's never `clean` if a subject jumps or is unlogged.
-- `instead` and `instead_earlier` have exactly the takes that meet their conditions above, once each, and are empty unless the cut jumps. If one of those takes is put in place of its shot, with the same notes and the other shots as they were, neither cut beside it jumps.
-- An offered take is circled, and a list's cuts are the same whatever notes the uncircled takes have.
+The proofs about answers start from the notes that were read from the database, and stop before the answer is written as JSON. So they leave out these:
+- Reading your question, and fetching its notes, are only tested. That includes keeping to the scene that you asked about, and knowing which takes are circled.
+- Two names are the same only if they were saved in the same spelling, and spelling is only tested. Takes that spell a prop in two ways aren't compared.
+- Search is only tested, including that it never shows an uncircled take.
+- A large question may fail, and get no answer.
 
-These are proved too:
-- Scene labels sort by number and then suffix, in a total order that's consistent with equality. The keys that the database sorts them by have that same order, and a label's text reads back as that label.
-- Every route but `POST /login` and `GET /healthz` requires a signed-in caller. The server library is trusted to enforce that.
+For questions about a line, about disagreements and about which takes show it:
+- A note on lines a to b covers line n exactly when a ≤ n ≤ b.
+- Each value and take in an answer comes from a note on a circled take that covers those lines. Uncircled takes' notes change nothing in the answer, not even its order.
+- An answer about a line has just the subjects that you asked about and that have a circled note there. Each has all of its values with all of their takes, and says whether the takes disagree. Nothing is repeated.
+- Every line on which circled takes disagree about what you asked is reported, in a stretch of lines. The takes really disagree about it on each line of that stretch, which gives all of the values and takes, once each.
+- A subject's stretches are in the order of their lines and never overlap. Two that touch never have the same list of values and takes.
+- "Which takes show it" lists exactly the matching notes on circled takes, each under its own take. It repeats no take or note.
+
+For a cut list:
+- There's one cut for each two neighboring shots, in order.
+- A cut within a scene has just the subjects with a circled note on either side, each with all of its values. Nothing is repeated.
+- Results and verdicts follow the rules under "Cut lists", so a cut is never `clean` if a subject jumps or is unlogged.
+- `instead` and `instead_earlier` have exactly the takes that meet their conditions there, once each, and are empty unless the cut jumps.
+- If you swap in one offered take and change nothing else, neither cut beside it has the verdict `jumps`. Either may be `unsure`, and so could still jump on screen.
+- An offered take is circled, and uncircled takes' notes change nothing in the answer.
+
+For the rest of the service:
+- Scene labels compare by number and then suffix. Of any two different labels, just one comes first, and the order never goes in a circle. The keys that the database sorts by have that same order. That replies list their scenes in this order is only tested.
+- A saved scene label reads back as the same label.
+- Every route but `POST /login` and `GET /healthz` requires a signed-in caller. The server library is trusted to enforce that. Which role may use a route is only tested.
 
 ## What's checked at run time
 The database refuses these writes, whichever program sends them:
