@@ -58,3 +58,41 @@ README.md or NOTES.md names each of these. Each was tried, and could hurt a user
 - **An admin can write as a supervisor,** by replacing their password. The note then has the supervisor's name.
 - **Nobody can disable the first admin or replace their password,** even if they leave or it leaks.
 - **The heaviest cut list is near the time limit.** README.md's case of 300 takes with 200 subjects took 15 to 20 s in tmp/main, and got 503 after 30 s under `stet run`.
+
+## 2027-01-07, second review, at d3ee9dd
+Two more bugs were found. Both hide a disagreement through a name's spelling, and neither loses data. The code hasn't changed since the review above, so its three bugs and its gaps are still open.
+
+### What was tried
+This looked where the review above didn't. All of it went through running servers on Postgres 15, and showed no bug but those below.
+- Two copies on one database: a logout, a demotion and a new password on one held at once on the other. Sixteen sends of one `Idempotency-Key` across both made one note.
+- 603 database connections cut at random, during 2,000 retried notes and 1,000 questions and searches. No note was lost or doubled. Each reply was either 503 or the same whole answer as before.
+- Keys reused with another body, take or member, and after a delete, a demotion or a lost circle.
+- An upgrade from the build at d03db53, and going back to it.
+- About 80 more filters and sorts, such as NUL, deep nesting and lists of 10,000 values. Pages whose last note was deleted or uncircled, names of 200 four-byte characters, odd members' names and broken JSON.
+- Case, spacing and invisible characters in several scripts.
+- On 180,000 notes: searches with 500 members, and 32 whole-film questions at once. Also 16 heavy cut lists at once, and README.md's commands.
+
+Not tried: a database whose default collation isn't C, since the development role can't create one. The SQL for a sort by `author` names no collation, so its order may differ there.
+
+### Bugs, worst first
+**1. Some invisible characters hide a disagreement, or make one up.**
+- Input: circle takes 1 and 2 of a scene. On lines 1 to 60, Anna holds `"glass"` in her `left` hand in take 1, and `"glass\ufffc"` in her `right` in take 2. U+FFFC is what text copied from a rich document has in place of a picture, and many fonts draw nothing for it. The blank U+2800 does the same, as do U+FFF9 to U+FFFB and U+1D159.
+- Right answer: one prop, on which the takes disagree, or else 400 for the second note. NOTES.md's rule 10 says that invisible characters "never hide a disagreement, or make one up", and its other rules say that they "are dropped". README.md's Limits don't except these.
+- What it did: both notes got 201, and the character was kept. `/questions/disagreements` gave an empty list. `/questions/line` for `glass` at line 42 gave only `left`, with `takes_disagree: false`. A cut from take 1 to take 2 was `unsure`, and not `jumps`.
+- The other way round, a jacket that's `"buttoned"` in one take and `"buttoned\ufffc"` in the other was reported as a disagreement. A `character` that's only one of these characters got 201 too.
+
+**2. A note that's logged through an older build, during or after an upgrade, stays out of comparisons.**
+- Input: run the build at d03db53, and start today's on the same database. Circle takes 1 and 2 of a scene. Log `Anna’s glass`, with a curly apostrophe, as `left` in take 1 through the old copy. Log the very same name as `right` in take 2 through the new one. Stop both, start today's alone, and ask it.
+- Right answer: one prop, on which the takes disagree, or else the old copy is refused. Rules 2 and 10 ask for that, and both names were typed alike. Replacing copies one at a time is ordinary, src/main.stet says that any number can share the database, and README.md doesn't say to stop them first.
+- What it did: both notes got 201, and `/questions/disagreements` gave an empty list, before and after the restart. `/questions/line` for that name gave only `right`, with `takes_disagree: false`, and a cut between the takes was `unsure`.
+- Going back does the same. The old build starts on the upgraded database with no warning. After upgrading again, the disagreement was missing, and a search for `item = "Anna’s glass"` found only take 2. Notes from before the first upgrade were compared rightly.
+- This needs a build from before b0b3eb9 to have been deployed. But mending bug 1 here, or bug 1 above, changes the spelling again, so it matters to whoever does that.
+
+### More known gaps, for the owner to decide
+README.md or NOTES.md names each of these but the last. Each was tried, and could hurt a user.
+- **A mistyped question looks like an all-clear.** With a disagreement about Anna's `wine glass` in scene 60, asking for the disagreements of item `glass`, of character `ana` or of a scene 61 that doesn't exist gives 200 and an empty list.
+- **Capitals without their accents hide a disagreement.** Zoë's jacket `open` and ZOE's `buttoned` aren't compared. Nor are Ελένη's and ΕΛΕΝΗ's, though Greek drops its accents in capitals, and scripts give characters in capitals.
+- **12AA sorts between 12A and 12B.** If the crew slates 12AA after 12Z, the takes are listed out of order, and a search from 12A to 12B includes 12AA.
+- **Any supervisor can delete another's note, and nothing says which it was.** The disagreement goes with it. The row is gone, and the server's log has the caller and `DELETE /notes/:id`, without the id.
+- **Any crew member can fill the database.** 1,000 searches with 65 KB filters, from one connection, added 68 MB of saved queries in 15 s. No route removes them.
+- **On a small server, a few whole-film questions at once get 500.** On 180,000 notes with `STET_MEMORY=1G`, three of four `/questions/takes` with `{}` failed, though two at once were answered. With 2G, all of 16 were. The server stayed up. README.md gives only one answer's 256 MB.
