@@ -1,7 +1,7 @@
 # Notes
 
 ## Open questions about the spec
-- Should `instead_earlier` offer a take that mends its cut, but leaves a jump on the cut into the earlier shot? The ticket "Offer takes for the earlier shot too" has two conditions, which would allow that. Rule 12 forbids it, and the ticket doesn't name that rule, so such a take is left out, even if that cut already jumped. For example, with the ticket's log, 12A/1 on 1-10, 12A/1 on 11-20 and 12/1 on 21-30 get an empty `instead_earlier`, where the two conditions alone would give four takes. To offer those, rule 12 would have to be narrowed to `instead`.
+None.
 
 ## Rules that must always hold
 1. An answer never draws on a take that isn't circled.
@@ -21,8 +21,8 @@
 
 ## Other rules
 - One server holds one film, and its whole crew shares it. Nobody signs up by themselves.
-- An admin sets a member's first password and can replace it, so an admin could sign in as that member. Only the first admin can change another admin.
-- Nobody can disable the first admin, and nobody else can replace their password, not even an admin who is added later by `ADMIN_NAME`.
+- An admin sets a member's first password and can replace it, so an admin could sign in as that member. Only an admin who was added by `ADMIN_NAME` can change another admin.
+- Every admin who is added by `ADMIN_NAME` has the first admin's powers, and is as permanent. Nobody can disable or demote one, and nobody else can replace their password, not even another such admin.
 - Members are disabled and never removed. Their notes still count.
 - Characters, items and values are kept in lower case, with single spaces, and have 1 to 200 characters. Invisible characters are dropped, and curly quotes, apostrophes and dashes become plain ones. Accents count. Different words are different values, so "open" disagrees with "unbuttoned".
 - Only the spellings in rule 10 are one name. Full-width letters, look-alike letters and Turkish capitals make different names. Names sort by their bytes.

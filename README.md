@@ -114,7 +114,7 @@ Often the earlier shot is the odd one out, so `instead_earlier` lists the circle
 Both lists are always there, and are empty unless the cut jumps. Each cut is judged against the list as it was sent, so pick a take from one list or the other, and then send the cut list again.
 
 ## Limits
-- **The first admin is permanent.** Nobody else can disable them or replace their password, not even an admin who is added later by `ADMIN_NAME`. If they leave, or their password is lost, it takes a change in the database.
+- **Every admin who is added by `ADMIN_NAME` is permanent.** Starting the server with a new name there adds another, with the first admin's powers: they can demote or disable any admin who was added by `POST /crew`, or replace their password. Nobody else can do that to them, not even the first admin. If they leave, or their password is lost, it takes a change in the database.
 - **Notes have no order within a line.** If the glass goes from left to right during a line in one take, and from right to left in another, both have both values there, and they're said to agree. A cut on such a line has both values on that side too.
 - **Only what's logged is compared.** A take with no note on a subject at a line disagrees with nothing there. A `clean` cut says nothing about what neither side has a note on, and an offered take may leave a cut `unsure`.
 - **One name means one prop in a scene and all of its setups.** Takes that give it to different people disagree, so two glasses need two names.

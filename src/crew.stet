@@ -23,7 +23,8 @@ pub fn add_routes(edit router: http.Router<Text>) {
   })
 }
 
-// This admin outranks those who are added later, and so can demote or disable them.
+// Each admin who is added here outranks those who are added by a route, and so can demote or
+// disable them.
 pub fn add_first_admin() {
   members.add_admin_from_env("ADMIN_NAME", "ADMIN_PASSWORD", accounts, Role.admin.rank + 1)
 }

@@ -68,3 +68,29 @@ test "a new password or a logout ends the session" {
     expect try_login("ed", "a fresh start").status() == 200
   })
 }
+
+test "an admin who is added later by ADMIN_NAME has the first admin's powers, and is as permanent" {
+  with_server(() => {
+    bo_id = hire("bo", "admin")
+    scenarios.kill()
+    scenarios.start(["ADMIN_NAME=boss", "ADMIN_PASSWORD=boss's password"])
+    expect signed_in("boss").patch("/crew/{bo_id}", `{"is_disabled":true}`).status() == 204
+
+    for (name, other) in [("admin", "boss"), ("boss", "admin")] {
+      (admin, id) = (signed_in(name), try_login(other, "{other}'s password").text_at("id"))
+      for change in [`{"is_disabled":true}`, `{"role":"crew"}`] {
+        expect admin.patch("/crew/{id}", change).status() == 403
+      }
+
+      expect admin.put("/crew/{id}/password", `{"password":"known to both"}`).status() == 403
+    }
+  })
+}
+
+test "such an admin can't disable or demote themselves either" {
+  with_server(() => {
+    id = try_login("admin", "admin's password").text_at("id")
+    change = each(`{"is_disabled":true}`, `{"role":"crew"}`)
+    expect signed_in("admin").patch("/crew/{id}", change).status() == 403
+  })
+}
