@@ -32,15 +32,31 @@ const spellings: List<(Text, List<Text>)> = [
   ("杯", ["杯"]),
   ("2", ["2"]),
   (".", ["."]),
-  ("a b", ["a b", "a\u{a0}b", "a \t b", "a\nb"]),
-  ("'", ["'", "‘", "’", "‚", "‛", "ʼ", "′"]),
-  ("\"", ["\"", "“", "”", "„", "\u{201f}", "\u{2033}"]),
-  ("-", ["-", "\u{2010}", "\u{2011}", "\u{2012}", "–", "—", "\u{2015}", "\u{2212}"]),
+  ("a b", ["a b", "a\u{a0}b", "a \t b", "a\nb", "a\u{2800}b", "a \u{2800} b"]),
+  ("'", each_alone(single_marks)),
+  ("\"", each_alone(double_marks)),
+  ("-", each_alone(dashes())),
 ]
 
-// Each character that Unicode says isn't drawn, in runs of neighbours.
+const single_marks: Str = "'‘’‚‛‹›「」﹁﹂＇｢｣❛❜❟❮❯ʼʻ′`´\u{1fef}\u{1ffd}"
+
+const double_marks: Str =
+  "\"“”„\u{201f}«»⹂『』\u{301d}\u{301e}\u{301f}﹃﹄\u{ff02}\u{275d}\u{275e}❠🙶🙷🙸\u{2033}"
+
+fn dashes() -> Text {
+  runs_with("Dash").flat_map(run => run.map(char => "{char}")).join("") + "\u{2043}"
+}
+
+fn each_alone(chars: Str) -> List<Text> { chars.char_list().map(char => "{char}") }
+
+// Each character that isn't drawn, in runs of neighbours. Unicode's property leaves out a few.
 pub fn invisible_runs() -> List<List<Char>> {
-  ranges = unicode.property_ranges("Default_Ignorable_Code_Point") else panic("Unicode has it")
+  others: List<Char> = ['\u{fff9}', '\u{fffa}', '\u{fffb}', '\u{fffc}', '\u{1d159}']
+  runs_with("Default_Ignorable_Code_Point") + [others]
+}
+
+fn runs_with(property: Str) -> List<List<Char>> {
+  ranges = unicode.property_ranges(property) else panic("Unicode has it")
   List.filled_by(ranges.size / 2, i => {
     (first, last) = (ranges[2 * i], ranges[2 * i + 1])
     List.filled_by(last - first + 1, n => Char.of(u32(first + n)) else panic("it's a character"))
@@ -53,7 +69,7 @@ pub fn draw(edit rng: random.Rng) -> (Text, Text) {
   var saved = "", typed = ""
   for _ in 0..=rng.below(8) {
     (plain, ways) = spellings[rng.below(spellings.size)]
-    saved.add(plain)
+    if plain != "-" or not saved.ends_with("-") { saved.add(plain) }
     for char in ways[rng.below(ways.size)].chars {
       typed.push_char(char)
       run = invisible[rng.below(invisible.size)]
@@ -76,5 +92,40 @@ test "no invisible character is part of a name, or a name by itself" {
       expect parse("{char} wine {char} gl{char}ass{char}")?.key == "wine glass"
       expect parse("{char}") is none
     }
+  }
+}
+
+test "whatever Unicode calls a quotation mark becomes a plain one" {
+  for run in runs_with("Quotation_Mark") {
+    for char in run { expect fold("{char}") is "'" | "\"" }
+  }
+}
+
+test "any two dashes in a row are one hyphen, even with something invisible between them" {
+  for one in dashes().chars {
+    for other in dashes().chars {
+      expect fold("a{one}{other}b{one}\u{fffc}{other}c{one} {other}") == "a-b-c- -"
+    }
+  }
+}
+
+// The other harm: two different names are taken for one.
+test "each mark stays single or double, and no other character loses more than its case" {
+  invisible = Set.of(invisible_runs().flat_map(run => run))
+  dash = Set.of(dashes().char_list())
+  (single, double) = (Set.of(single_marks.char_list()), Set.of(double_marks.char_list()))
+  for code in 0..0x20000 {
+    char = Char.of(u32(code)) else continue
+    expected: Text = match char {
+      _ if single.has(char) => "2'2"
+      _ if double.has(char) => "2\"2"
+      _ if dash.has(char) => "2-2"
+      _ if invisible.has(char) => "22"
+      _ if char.is_space() or char == '\u{2800}' => "2 2"
+      'ŉ' => "2'n2"  // Without its case, it's an apostrophe and an n.
+      else => unicode.name_key("2{char}2")
+    }
+
+    expect (code, fold("2{char}2")) == (code, expected)
   }
 }
