@@ -13,7 +13,7 @@ None.
 7. No reply to a member with the crew role depends on what an uncircled take's notes say.
 8. An answer has only what was asked about, and repeats nothing: not a subject at a line, a stretch, a take under one value, or a take that shows something.
 9. A take's saved label and its saved sort key name the same scene.
-10. A name's case, spacing, invisible characters and style of quote or dash never hide a disagreement, or make one up.
+10. A name's case, spacing, invisible characters and style of quote or dash never hide a disagreement, or make one up. There are two limits: single and double marks stay different, since they also mean feet and inches, and a space beside a mark still counts.
 11. Every subject logged on either side of a cut within a scene is reported with all its values, and the cut is never called clean if one jumps or is unlogged.
 12. Putting an offered take in place of its shot never leaves a jump on either side of that shot. That holds for `instead` and for `instead_earlier`.
 13. An uncircled take is never offered, and its notes never affect an answer.
@@ -24,7 +24,10 @@ None.
 - An admin sets a member's first password and can replace it, so an admin could sign in as that member. Only an admin who was added by `ADMIN_NAME` can change another admin.
 - Every admin who is added by `ADMIN_NAME` has the first admin's powers, and is as permanent. Nobody can disable or demote one, and nobody else can replace their password, not even another such admin.
 - Members are disabled and never removed. Their notes still count.
-- Characters, items and values are kept in lower case, with single spaces, and have 1 to 200 characters. Invisible characters are dropped, and curly quotes, apostrophes and dashes become plain ones. Accents count. Different words are different values, so "open" disagrees with "unbuttoned".
+- Characters, items and values are kept in lower case, with single spaces, and have 1 to 200 characters. Accents count. Different words are different values, so "open" disagrees with "unbuttoned".
+- The invisible characters, which are dropped, are Unicode's default ignorable ones, U+FFF9 to U+FFFC and U+1D159. U+2800 is a space. A name with nothing visible is refused, but one that's already saved is left as it is.
+- A quotation mark is a character with Unicode's Quotation_Mark property, or an ornament that's named as one, such as ❝. It becomes `'` or `"`. The corner brackets 「」 are single, and 『』 double. ´, the backtick, U+02BB, U+02BC and the prime become `'`, and the double prime `"`. Two single marks don't make a double one.
+- A dash is a character with Unicode's Dash property, or U+2043. Any run of them becomes one hyphen.
 - Only the spellings in rule 10 are one name. Full-width letters, look-alike letters and Turkish capitals make different names. Names sort by their bytes.
 - A scene label is a number up to 999,999 and up to 8 letters from A to Z. Case and leading zeros don't count. A label with a prefix, such as A12, is refused.
 - Suffixes sort as in a dictionary, so 12A < 12AA < 12B.

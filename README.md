@@ -118,7 +118,9 @@ Both lists are always there, and are empty unless the cut jumps. Each cut is jud
 - **Notes have no order within a line.** If the glass goes from left to right during a line in one take, and from right to left in another, both have both values there, and they're said to agree. A cut on such a line has both values on that side too.
 - **Only what's logged is compared.** A take with no note on a subject at a line disagrees with nothing there. A `clean` cut says nothing about what neither side has a note on, and an offered take may leave a cut `unsure`.
 - **One name means one prop in a scene and all of its setups.** Takes that give it to different people disagree, so two glasses need two names.
-- **Some spellings make different names,** whose takes aren't compared: full-width letters, a Cyrillic letter that looks like a Latin one, and Turkish capitals (IŞIK and Işık). Names sort by their bytes, so Émile comes after Zoe.
+- **Single and double marks stay different,** since they also mean feet and inches. Every style of quotation mark is saved as `'` or `"`, and any run of dashes as one hyphen. So `«hero» glass` is `"hero" glass`, but `'hero' glass` is another prop.
+- **A space beside a mark still counts.** `« hero » glass` isn't `«hero» glass`, and `glass - tall` isn't `glass-tall`.
+- **Some other spellings make different names,** whose takes aren't compared: full-width letters, a Cyrillic letter that looks like a Latin one, and Turkish capitals (IŞIK and Işık). Names sort by their bytes, so Émile comes after Zoe.
 - **Suffixes sort as in a dictionary,** so 12AA comes between 12A and 12B, and not after 12Z.
 - **A search only sees circled takes.** A supervisor reads another take's notes from the take itself. Crew can't read those, but can estimate how many there are from the gaps in notes' ids.
 - **An answer has to fit in 256 MB.** One about a whole film of 180,000 notes takes about 2 seconds. It fails with 500 at 400,000 notes, or with thousands of different values for one subject at once. Ask about a scene or an item instead.

@@ -97,5 +97,41 @@ pub Migrations is db.Schema {
         drop function respelled
         """,
     ),
+    // Takes a name that any older build saved, and returns it as `name.fold` spells it, or null if
+    // it's wholly invisible. Those builds all folded its case.
+    db.step(
+      "create_respelled",
+      """
+        create function respelled(name text) returns text language plpgsql strict as $$
+        declare
+          plain text := name;
+        begin
+          plain := regexp_replace(plain, '[\\u00ad\\u034f\\u115f\\u1160\\u17b4\\u17b5\\u180b-\\u180f'
+            '\\u200b-\\u200d\\u2060-\\u206f\\u3164\\ufe00-\\ufe0f\\ufeff\\uffa0\\ufff0-\\ufffc'
+            '\\U0001bca0-\\U0001bca3\\U0001d159\\U0001d173-\\U0001d17a\\U000e0000-\\U000e0fff]',
+            '', 'g');
+          plain := normalize(trim(regexp_replace(plain, '[ \\u2800]+', ' ', 'g')), nfc);
+          plain := regexp_replace(plain, '[`\\u00b4\\u02bb\\u02bc\\u2018-\\u201b\\u2032\\u2039\\u203a'
+            '\\u275b\\u275c\\u275f\\u276e\\u276f\\u300c\\u300d\\ufe41\\ufe42\\uff07\\uff62\\uff63]',
+            '''', 'g');
+          plain := regexp_replace(plain, '[\\u00ab\\u00bb\\u201c-\\u201f\\u2033\\u275d\\u275e\\u2760'
+            '\\u2e42\\u300e\\u300f\\u301d-\\u301f\\ufe43\\ufe44\\uff02\\U0001f676-\\U0001f678]',
+            '"', 'g');
+          plain := regexp_replace(plain, '[-\\u058a\\u05be\\u1400\\u1806\\u2010-\\u2015\\u2043\\u2053'
+            '\\u207b\\u208b\\u2212\\u2e17\\u2e1a\\u2e3a\\u2e3b\\u2e40\\u2e5d\\u301c\\u3030\\u30a0'
+            '\\ufe31\\ufe32\\ufe58\\ufe63\\uff0d\\U00010d6e\\U00010ead]+', '-', 'g');
+          return nullif(plain, '');
+        end $$
+        """,
+    ),
+    db.step(
+      "respell_all_quotes_and_dashes",
+      """
+        update note
+        set character = coalesce(respelled(character), character),
+          item = coalesce(respelled(item), item), value = coalesce(respelled(value), value)
+        where concat(character, item, value) ~ '[^ -~]|`|--'
+        """,
+    ),
   ]
 }

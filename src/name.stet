@@ -29,14 +29,15 @@ pub fn parse(text: Str) -> Name? {
 pub fn fold(text: Str) -> Text {
   var visible = ""
   for char in text.chars {
-    if unicode.is_default_ignorable(char) { continue }
-    visible.push_char(if char.is_space() { ' ' } else { char })
+    if is_invisible(char) { continue }
+    visible.push_char(if char.is_space() or char == braille_blank { ' ' } else { char })
   }
 
   // Punctuation comes last, since folding a letter's case can add an apostrophe.
   var key = ""
   for char in unicode.name_key(visible.words().list().join(" ")).chars {
-    key.push_char(plain_form(char))
+    plain = plain_form(char)
+    if plain != '-' or not key.ends_with("-") { key.push_char(plain) }
   }
 
   key
@@ -46,12 +47,30 @@ pub fn fold(text: Str) -> Text {
 // dots keep it from being trimmed.
 pub fn fold_part(text: Str) -> Text { fold(".{text}.").trim_prefix(".").trim_suffix(".") }
 
-// Tablets and word processors put these in place of the apostrophe, quote or hyphen that was typed.
+const braille_blank: Char = '\u{2800}'
+
+// Unicode's property leaves out the marks around an annotation, the stand-in for a picture and a
+// null notehead.
+fn is_invisible(char: Char) -> Bool {
+  unicode.is_default_ignorable(char) or char is '\u{fff9}'..='\u{fffc}' | '\u{1d159}'
+}
+
+// Keyboards, tablets and word processors put these in place of an apostrophe, a quote or a hyphen.
+// Single and double marks stay apart, since they also mean feet and inches.
 fn plain_form(char: Char) -> Char {
   match char {
-    '\u{2018}'..='\u{201b}' | '\u{2bc}' | '\u{2032}' => '\''
-    '\u{201c}'..='\u{201f}' | '\u{2033}' => '"'
-    '\u{2010}'..='\u{2015}' | '\u{2212}' => '-'
+    '`' | '´' | '\u{2bb}' | '\u{2bc}' | '\u{2032}' => '\''  // accents, letters and the prime
+    '\u{2018}'..='\u{201b}' | '‹' | '›' | '\u{ff07}' => '\''
+    '「' | '」' | '\u{fe41}' | '\u{fe42}' | '\u{ff62}' | '\u{ff63}' => '\''
+    '\u{275b}' | '\u{275c}' | '\u{275f}' | '\u{276e}' | '\u{276f}' => '\''  // ornaments
+
+    '\u{201c}'..='\u{201f}' | '«' | '»' | '\u{2033}' | '\u{2e42}' | '\u{ff02}' => '"'
+    '『' | '』' | '\u{301d}'..='\u{301f}' | '\u{fe43}' | '\u{fe44}' => '"'
+    '\u{275d}' | '\u{275e}' | '\u{2760}' | '\u{1f676}'..='\u{1f678}' => '"'  // ornaments
+
+    // With the category below, these are Unicode's dashes and the hyphen bullet.
+    '\u{2043}' | '\u{2053}' | '\u{207b}' | '\u{208b}' | '\u{2212}' => '-'
+    _ if unicode.category(char) is :dash_punctuation => '-'
     else => char
   }
 }
