@@ -118,3 +118,23 @@ test "notes that were saved in two spellings are compared, and keep their ids an
     },
   )
 }
+
+// The older copy was still serving when this one started, and saves the name in its own spelling.
+test "a note that an older build logs after an upgrade is compared" {
+  (typed, as_it_saves) = each(("Anna’s glass", "anna’s glass"), ("Anna´s glass", "anna´s glass"))
+  with_server(() => {
+    sam = start_scene()
+    expect database.refusal("""
+      insert into note (take_id, author_id, kind, character, item, value, first_line, last_line)
+      select take.id, st_member.id, 'prop', 'anna', {as_it_saves}, 'left', 1, 60
+      from take, st_member where take_number = 1 and name = 'sam'
+      """)
+      is none
+    expect log(sam, 2, ["prop", "Anna", typed, "right"]).status() == 201
+    expect_one_prop(sam, [typed], "anna's glass")
+
+    scenarios.kill()
+    scenarios.start([])
+    expect_one_prop(sam, [typed], "anna's glass")
+  })
+}
