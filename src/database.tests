@@ -1,4 +1,5 @@
 // What the database itself refuses. No route sends these statements, so the tests send their own.
+import error
 import random
 import sql
 import unicode
@@ -85,18 +86,15 @@ test "takes that were saved before that check are kept" {
   })
 }
 
-test "names that an older build saved get the spelling that they'd have today" {
-  var rng = random.new(1)
-  var names = List.filled_by(300, _ => name.draw(edit rng))
-  for run in name.invisible_runs() {
-    for char in run { names.push(("wine glass", "{char} wine {char} gl{char}ass")) }
-  }
+// The oldest builds folded case and spaces, and refused what's unsafe to print.
+fn oldest_spelling(typed: Str) -> Text? {
+  old = unicode.name_key(unicode.words(typed).join(" "))
+  if old.char_list().any(char => char.is_unsafe_to_print()) { none } else { old }
+}
 
-  // That build folded case and spaces, and refused what's unsafe to print.
-  for edit (_, old) in names { old = unicode.name_key(unicode.words(old).join(" ")) }
-  names.retain(((_, old)) => not old.char_list().any(char => char.is_unsafe_to_print()))
-  names.push(("\u{200b}", "\u{200b}"))
-
+// Each pair is how a name should be spelled, and how a build saved it. They're saved after the
+// first `steps_before` migrations, and then the server starts.
+fn expect_spellings(steps_before: Size, names: [(Text, Text)]) {
   olds = names.map(it => it.1)
   old_notes: [Sql] = [
     "insert into st_member (id, name, login_name, stamp) values ('m1', 'sam', 'sam', '')",
@@ -108,10 +106,75 @@ test "names that an older build saved get the spelling that they'd have today" {
       """,
   ]
 
-  test_db.run(main.main, Migrations.steps[..9], inserts: old_notes, () => {
+  test_db.run(main.main, Migrations.steps.first_items(steps_before), inserts: old_notes, () => {
     rows = test_db.rows("select character, item, value from note order by first_line")
     expect rows.size == names.size
     for i, (saved, old) in names { expect (old, rows[i]) == (old, List.filled(3, some(saved))) }
+  })
+}
+
+// An older build may save a note before the upgrades, between them or after them all.
+fn any_time() -> Size { each(9, 10, Migrations.steps.size) }
+
+test "names that an older build saves, at any time, get the spelling that they'd have today" {
+  var rng = random.new(1)
+  var names = List.filled_by(300, _ => name.draw(edit rng))
+  for run in name.invisible_runs() {
+    for char in run { names.push(("wine glass", "{char} wine {char} gl{char}ass")) }
+  }
+
+  expect_spellings(
+    any_time(),
+    names.filter_map(((saved, typed)) => (saved, try oldest_spelling(typed))),
+  )
+}
+
+test "the database spells every character as the server does, and leaves the server's names alone" {
+  set_time_limit(120s)
+  chars = List
+    .filled_by(0x20000, code => Char.of(u32(code)))
+    .filter_map(char => char)
+    .filter(char => not char.is_unsafe_to_print())
+  var names = List<(Text, Text)>()
+  for some_chars in chars.chunks(64) {
+    typed = some_chars.map(char => "a{char}{char}").join("")
+    today = name.fold(typed)
+    names.push((today, oldest_spelling(typed) else panic("it's safe to print")))
+    names.push((today, today))
+  }
+
+  expect_spellings(any_time(), names)
+}
+
+test "a wholly invisible name that's already saved is kept" {
+  expect_spellings(9, ["\u{200b}", "\u{fffc}", "\u{2800}"].map(name => (name, name)))
+}
+
+test "no more of those can be saved, by any build" {
+  with_server(() => {
+    _ = main.shoot_film()
+    for blank in ["\u{200b}", "\u{fffc}", "\u{2800}"] {
+      for (character, item, value) in [(blank, "a", "a"), ("a", blank, "a"), ("a", "a", blank)] {
+        expect refusal("""
+          insert into note (take_id, author_id, kind, character, item, value, first_line, last_line)
+          select take_id, author_id, 'costume', {character}, {item}, {value}, 1, 1 from note limit 1
+          """)
+          is not none
+      }
+    }
+  })
+}
+
+// It would spell a question in its own way, and so miss notes.
+type OlderMigrations {}
+OlderMigrations is db.Schema { steps = Migrations.steps[..10] }
+
+test "a build with an older spelling doesn't start" {
+  with_server(() => {
+    with db.Pool = db.new_pool() {
+      var opened = test_db.of_scene()
+      expect opened.migrate<OlderMigrations>() fails error.Error { status: 500, .. }
+    }
   })
 }
 
