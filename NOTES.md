@@ -13,7 +13,7 @@ None.
 7. No reply to a member with the crew role depends on what an uncircled take's notes say.
 8. An answer has only what was asked about, and repeats nothing: not a subject at a line, a stretch, a take under one value, or a take that shows something.
 9. A take's saved label and its saved sort key name the same scene.
-10. A name's case, spacing, invisible characters and style of quote or dash never hide a disagreement, or make one up. There are two limits: single and double marks stay different, since they also mean feet and inches, and a space beside a mark still counts.
+10. A name's case, spacing, invisible characters and style of quote or dash never hide a disagreement, or make one up, in questions, cut lists or searches, whenever the note was logged and by whichever build. There are two limits: single and double marks stay different, since they also mean feet and inches, and a space beside a mark still counts.
 11. Every subject logged on either side of a cut within a scene is reported with all its values, and the cut is never called clean if one jumps or is unlogged.
 12. Putting an offered take in place of its shot never leaves a jump on either side of that shot. That holds for `instead` and for `instead_earlier`.
 13. An uncircled take is never offered, and its notes never affect an answer.

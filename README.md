@@ -3,7 +3,7 @@
 An HTTP service on Postgres for a film's continuity notes. The script supervisor logs props, costumes and eyelines for each take. Crew sign in and ask about them, and get answers from circled takes only, with every place where those takes disagree. Editors can send a cut list, and learn which cuts jump and which takes would mend them.
 
 ## Running it
-Build it with `stet build`, and give it a Postgres database, version 14 or later. It makes its own tables and its first admin, and listens on 127.0.0.1:8080 unless `HOST` or `PORT` is set.
+Build it with `stet build`, and give it a Postgres database in UTF-8, version 14 or later. It makes its own tables and its first admin, and listens on 127.0.0.1:8080 unless `HOST` or `PORT` is set.
 
     export DATABASE_URL=postgres://localhost/continuity
     ADMIN_NAME=admin ADMIN_PASSWORD='a long password' tmp/main
@@ -33,6 +33,13 @@ The last answer is:
       "first_line":42,"last_line":42,"takes_disagree":true,"values":[
         {"character":"anna","value":"left","takes":[1]},
         {"character":"anna","value":"right","takes":[2]}]}]}
+
+## Upgrading
+1. Back up the database.
+2. Stop every copy of the older build.
+3. Start the new one. It gives the saved notes today's spelling before it serves, and they keep their ids and authors.
+
+After that, a build that spells names in an older way refuses to start, so going back to one means restoring the backup. A copy that you left running isn't stopped. The database gives its notes today's spelling, so none is left out of a comparison, but a question that it's asked about a name may miss notes.
 
 ## Notes
 A note has a `kind`, a `character`, a `first_line` and a `last_line`, and these. Takes are compared on one *subject* at a time, and only within one label, except in a cut list. Two takes *disagree* at a line if both have a note on the subject there, and one has a value that the other lacks.
@@ -158,6 +165,7 @@ For the rest of the service:
 The database refuses these writes, whichever program sends them:
 - A take whose label and sort key name different scenes, or whose label isn't in its one standard spelling.
 - A note whose first line is after its last, and a note or a query that has no member.
+- A new note with a wholly invisible name. In other names, it makes quotes and dashes plain and drops invisible characters.
 
 ## What's only tested
 - Reading the right notes from the database, writing answers as JSON, and the order of subjects, values and takes. Whole replies are compared with a plain model of three scenes, as notes are logged and deleted and circles change, and with each way to narrow a question (src/model.tests).
@@ -166,5 +174,5 @@ The database refuses these writes, whichever program sends them:
 - That a crew member's whole reply to a search or a question, including its cursor or its refusal, is the same whatever the uncircled takes' notes say (src/uncircled.tests). How long a reply takes isn't compared.
 - That an answer is about one moment, even while the log is changing.
 - Reading a scene label in another spelling, such as 012a.
-- Saving and matching a name in one spelling, whatever its case, spacing, invisible characters or style of quote or dash (src/name.tests).
+- Saving and matching a name in one spelling, whatever its case, spacing, invisible characters or style of quote or dash (src/name.tests, src/spelling.tests). The same for notes from older builds, and that such a build doesn't start (src/database.tests).
 - Sign-in, roles, that each note and query carries the right member, and that a query which can't be saved isn't answered.

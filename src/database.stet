@@ -124,6 +124,26 @@ pub Migrations is db.Schema {
         end $$
         """,
     ),
+    // An older build that's still serving goes on saving its own spelling, so each new note is
+    // respelled too. A wholly invisible name becomes null, which the table refuses. Such a build
+    // would also miss notes when it's asked about a name, so it mustn't start again.
+    db.step(
+      "respell_new_notes",
+      """
+        create function respell_note() returns trigger language plpgsql
+        set search_path from current as $$
+        begin
+          new.character := respelled(new.character);
+          new.item := respelled(new.item);
+          new.value := respelled(new.value);
+          return new;
+        end $$;
+        create trigger respell before insert on note for each row
+        when (concat(new.character, new.item, new.value) ~ '[^ -~]|`|--')
+        execute function respell_note()
+        """,
+    ).block_rollback(),
+    // This comes after the trigger, so that no note can slip in between the two.
     db.step(
       "respell_all_quotes_and_dashes",
       """

@@ -25,7 +25,8 @@ pub fn parse(text: Str) -> Name? {
 }
 
 // Returns the text in lower case, with one space between words, plain punctuation and nothing
-// invisible. Notes are saved in this spelling, so a change to it needs a migration.
+// invisible. Notes are saved in this spelling, so a change to it needs a migration that replaces
+// the database's `respelled`, respells the saved notes and blocks rollback.
 pub fn fold(text: Str) -> Text {
   var visible = ""
   for char in text.chars {
