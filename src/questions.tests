@@ -140,6 +140,34 @@ test "how a name was typed neither hides a disagreement nor makes one up" {
   })
 }
 
+test "a mistyped question doesn't look like an all-clear" {
+  with_server(() => {
+    (sam, ed) = (hired("sam", "supervisor"), hired("ed", "crew"))
+    for number in 1..=3 { _ = put_take(sam, "60", number, number != 3) }
+    for (number, hand) in [(1, "left"), (2, "right")] {
+      _ = main.log_words(sam, "60", number, ["prop", "Anna", "wine glass", hand], 1, 60)
+      _ = log(sam, "60", number, "costume Ben jacket buttoned", 1, 60)
+    }
+
+    _ = log(sam, "60", 3, "prop Anna glass left", 1, 60)
+    for (question, count, has_notes) in [
+      (`{"scene":"60","item":"Wine Glass"}`, 1, "true"),
+      (`{"scene":"60","item":"jacket"}`, 0, "true"),
+      (`{"scene":"60","item":"glass"}`, 0, "false"),
+      (`{"scene":"60","character":"ana"}`, 0, "false"),
+      (`{"scene":"60","character":"Ben","kind":"prop"}`, 0, "false"),
+      (`{"scene":"61"}`, 0, "false"),
+    ] {
+      reply = ed.post("/questions/disagreements", question)
+      expect reply.int_at("disagreements.size") == count and reply.json_at("has_notes") == has_notes
+    }
+
+    _ = put_take(sam, "60", 3, true)
+    expect ed.post("/questions/disagreements", `{"scene":"60","item":"glass"}`).body
+      == `{"asked_by":"ed","disagreements":[],"has_notes":true}`
+  })
+}
+
 test "a stretch ends where its takes change, and not just where a note does" {
   with_server(() => {
     sam = shoot_film()

@@ -73,7 +73,8 @@ test "two spellings of a value agree, but feet aren't inches, and a space beside
     sam = start_scene()
     expect log(sam, 1, ["eyeline", "Anna", one]).status() == 201
     expect log(sam, 2, ["eyeline", "Anna", other]).status() == 201
-    expect disagreements(sam).int_at("disagreements.size") == count
+    reply = disagreements(sam)
+    expect reply.int_at("disagreements.size") == count and reply.json_at("has_notes") == "true"
   })
 }
 
