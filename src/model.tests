@@ -122,7 +122,8 @@ fn expect_reply(ed: TestClient, path: Str, asked: Question, fields: Str) {
 fn compare(ed: TestClient, circled: [Entry], asked: Question) {
   topic = Question { ..asked, line: none, value: none }
   jumps = "\"disagreements\":{json.encode(disagreements(circled, topic))}"
-  expect_reply(ed, "/questions/disagreements", topic, jumps)
+  has_notes = circled.any(entry => topic.is_about(entry))
+  expect_reply(ed, "/questions/disagreements", topic, "{jumps},\"has_notes\":{has_notes}")
 
   takes = "\"takes\":{json.encode(supports(circled, asked))}"
   expect_reply(ed, "/questions/takes", Question { ..asked, line: none }, "{takes},{jumps}")
