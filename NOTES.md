@@ -18,6 +18,7 @@ None.
 12. Putting an offered take in place of its shot never leaves a jump on either side of that shot. That holds for `instead` and for `instead_earlier`.
 13. An uncircled take is never offered, and its notes never affect an answer.
 14. A take is in `instead_earlier` only if it mends that cut: with it, the cut doesn't jump, and no subject that jumped is unlogged.
+15. `has_notes` is true exactly when a circled note matches every field of the question. Uncircled takes never affect it.
 
 ## Other rules
 - One server holds one film, and its whole crew shares it. Nobody signs up by themselves.
@@ -45,7 +46,7 @@ None.
 - A shot that can't be read at all, as with line 0 or the label A12, is refused first, as any bad field is. That error gives the field's path, which counts from 0.
 - A shot's lines needn't be ones that its take has notes on.
 - Each offered take mends its own cut with the rest of the list as it was sent. Takes that are offered for two neighboring shots may jump against each other, and that includes one from each of a cut's two lists.
-- A question that nothing matches gets empty lists, even if there's no such scene.
+- A question that nothing matches gets empty lists, even if there's no such scene. Only the answer about disagreements has `has_notes` to tell that from agreement.
 - An answer comes whole and never in pages. A film is taken to have fewer than 400,000 circled notes, and a question that's too large fails.
 - A search doesn't see takes that aren't circled. A supervisor reads such a take's notes from the take itself.
 - Notes are numbered in one sequence. Crew may see from the gaps how many are on uncircled takes, but never what those say.

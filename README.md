@@ -59,7 +59,7 @@ The roles are `crew`, `supervisor` and `admin`, and each may do all that the one
 | Anyone | `GET /healthz` | | Says whether the server is up |
 | Crew | `POST /questions/line` | scene, line, [kind, character, item] | Gives each subject's values at that line, with their takes |
 | Crew | `POST /questions/takes` | [scene, kind, character, item, value] | Lists the takes that show it, and the disagreements about it |
-| Crew | `POST /questions/disagreements` | [scene, kind, character, item] | Lists each stretch of lines on which takes disagree |
+| Crew | `POST /questions/disagreements` | [scene, kind, character, item] | Lists each stretch of lines on which takes disagree, and says whether it `has_notes` |
 | Crew | `POST /questions/cuts` | shots | Says which cuts jump, and which takes would mend them |
 | Crew | `POST /search` | [filter, sort, limit, after] | Finds notes on circled takes |
 | Crew | `GET /queries` | | Lists your questions and searches, or for an admin, everyone's |
@@ -74,6 +74,8 @@ The roles are `crew`, `supervisor` and `admin`, and each may do all that the one
 | Admin | `GET /crew` | | Lists the members |
 | Admin | `PATCH /crew/:id` | [role, is_disabled] | Changes a member |
 | Admin | `PUT /crew/:id/password` | password | Replaces a forgotten password |
+
+An empty list of disagreements is only an all-clear if `has_notes` is true. That says that some note on a circled take matches every field that you asked. If it's false, there was nothing to compare, so check the spelling and the scene.
 
 Lists of takes, notes and queries come in pages: pass `limit`, and a page's `next` as `after`. An answer to a question is never cut short.
 
@@ -146,6 +148,7 @@ For questions about a line, about disagreements and about which takes show it:
 - An answer about a line has just the subjects that you asked about and that have a circled note there. Each has all of its values with all of their takes, and says whether the takes disagree. Nothing is repeated.
 - Every line on which circled takes disagree about what you asked is reported, in a stretch of lines. The takes really disagree about it on each line of that stretch, which gives all of the values and takes, once each.
 - A subject's stretches are in the order of their lines and never overlap. Two that touch never have the same list of values and takes.
+- `has_notes` is true exactly when a note on a circled take matches the kind, character and item that you asked about. It's never false beside a disagreement.
 - "Which takes show it" lists exactly the matching notes on circled takes, each under its own take. It repeats no take or note.
 
 For a cut list:

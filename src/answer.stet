@@ -115,6 +115,25 @@ pub spec fn is_warned_of(note: Note, findings: [Finding], notes: [Note], topic: 
   }
 }
 
+// Tells takes that agree from a question that matched nothing.
+pub fn has_notes(notes: [Note], topic: Topic) -> Bool {
+  claim result == any note in notes { note.is_circled and is_on(note, topic) }
+
+  notes.any(note => note.is_circled and topic.matches(note))
+}
+
+// The harm to rule out: an editor is told that there's nothing on a topic, beside a disagreement
+// about it, or that there's something, when no take can be found that shows it.
+pub proof fn has_notes_fits_the_answers(notes: [Note], topic: Topic) {
+  claim if not disagreements(notes, topic).is_empty() { has_notes(notes, topic) }
+  claim has_notes(notes, topic) == not takes_showing(notes, topic, none).is_empty()
+
+  // A disagreement is only reported for lines on which a circled note is on the topic.
+  prove every found in disagreements(notes, topic) {
+    is_asked_about(found.subject, notes, topic, found.first_line)
+  }
+}
+
 // A take, with those of its notes that support an answer.
 pub data Support { scene: Label, take_number: TakeNumber, notes: List<Note> }
 pub Support is Json { take_number as "take" }
@@ -185,6 +204,7 @@ pub proof fn uncircled_notes_change_nothing(
   claim takes_showing(notes, topic, value) == takes_showing(others, topic, value)
   claim at_line(notes, topic, line) == at_line(others, topic, line)
   claim disagreements(notes, topic) == disagreements(others, topic)
+  claim has_notes(notes, topic) == has_notes(others, topic)
 
   prove identical(finding.by_subject(notes), finding.by_subject(others))
 }

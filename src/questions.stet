@@ -71,7 +71,7 @@ data DisagreementsQuestion is Json {
   item: Name? = none,
 }
 
-data DisagreementsAnswer is Json { disagreements: List<Finding> }
+data DisagreementsAnswer is Json { disagreements: List<Finding>, has_notes: Bool }
 
 // Which cuts will jump?
 fn ask_for_disagreements(
@@ -81,8 +81,12 @@ fn ask_for_disagreements(
 ) -> Recorded<DisagreementsAnswer> {
   topic = Topic { kind: asked.kind, character: asked.character, item: asked.item }
   notes = read_notes(member, asked.scene, topic)
-  disagreements = request.compute(() => answer.disagreements(notes, topic))
-  queries.record(member, :disagreements, asked, DisagreementsAnswer { disagreements })
+  found = request.compute(() => DisagreementsAnswer {
+    disagreements: answer.disagreements(notes, topic),
+    has_notes: answer.has_notes(notes, topic),
+  })
+
+  queries.record(member, :disagreements, asked, found)
 }
 
 data TakesQuestion is Json {
