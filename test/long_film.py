@@ -1,0 +1,111 @@
+#!/usr/bin/env python3
+"""Asks the built server about a film of 399,000 circled notes, which is just under its limit.
+
+The notes are loaded with psql, since logging them one by one would take minutes.
+"""
+import http.client
+import json
+import os
+import subprocess
+import sys
+import time
+
+PASSWORD = "a long password"
+LABELS = [f"{number}{setup}" for number in range(1, 400) for setup in ["", "A", "B", "C", "D"]]
+
+# Each take has 4 props and 6 costumes on each of 5 stretches, and 1 note in 20 has the other value.
+FILM = """
+insert into take (scene, scene_key, take_number, is_circled)
+select number || setup, lpad(number::text, 6, '0') || setup, take_number, true
+from generate_series(1, 399) number, unnest(array['', 'A', 'B', 'C', 'D']) setup,
+  generate_series(1, 4) take_number;
+
+select setseed(0);
+insert into note (take_id, author_id, kind, character, item, value, first_line, last_line)
+select take.id, st_member.id, kind, character, item,
+  case when random() < 0.05 then odd else usual end, line, line + 9
+from take, st_member, generate_series(1, 41, 10) line, (
+  select 'prop', 'detective morales', item, 'left', 'right'
+  from unnest(array['car keys', 'wine glass', 'evidence bag', 'police notebook']) item
+  union all
+  select 'costume', character, item, 'buttoned', 'open'
+  from unnest(array['detective morales', 'anna']) character,
+    unnest(array['leather jacket', 'overcoat', 'shirt collar']) item
+) subjects (kind, character, item, usual, odd);
+analyze take, note
+"""
+
+
+def start():
+    env = dict(os.environ, ADMIN_NAME="admin", ADMIN_PASSWORD=PASSWORD)
+    with open("server.log", "a") as log:
+        server = subprocess.Popen([os.environ["PROGRAM"]], env=env, stdout=log, stderr=log)
+    for _ in range(600):
+        try:
+            call(None, "GET", "/healthz")
+            return server
+        except (OSError, AssertionError):
+            time.sleep(0.1)
+    server.kill()
+    sys.exit("the server didn't start")
+
+
+def call(token, method, path, body=None):
+    connection = http.client.HTTPConnection("127.0.0.1", int(os.environ["PORT"]))
+    headers = {"content-type": "application/json"}
+    if token:
+        headers["authorization"] = f"Bearer {token}"
+    connection.request(method, path, None if body is None else json.dumps(body), headers)
+    reply = connection.getresponse()
+    text = reply.read()
+    assert reply.status == 200, (path, str(body)[:70], reply.status, text)
+    return json.loads(text) if text.startswith(b"{") else None
+
+
+def ask(token, path, **body):
+    began = time.monotonic()
+    answer = call(token, "POST", path, body)
+    print(f"{time.monotonic() - began:6.2f} s  {path} {str(body)[:70]}", flush=True)
+    return answer
+
+
+def check_whole_film(token):
+    each_label = [
+        found for scene in LABELS
+        for found in call(token, "POST", "/questions/disagreements", {"scene": scene})["disagreements"]
+    ]
+    assert len(each_label) > len(LABELS)
+    whole = ask(token, "/questions/disagreements")
+    assert whole["disagreements"] == each_label and whole["has_notes"]
+
+    showing = ask(token, "/questions/takes")
+    takes = [(take["scene"], take["take"], len(take["notes"])) for take in showing["takes"]]
+    assert takes == [(scene, take, 50) for scene in LABELS for take in range(1, 5)]
+    assert showing["disagreements"] == each_label
+
+    nobody = ask(token, "/questions/takes", character="nobody")
+    assert nobody["takes"] == [] and nobody["disagreements"] == []
+
+    # This visits every scene, and then stays in the last one.
+    shots = [
+        {"scene": str(min(n, 399)), "take": n % 4 + 1, "first_line": 1, "last_line": 10}
+        for n in range(1, 501)
+    ]
+    cuts = ask(token, "/questions/cuts", shots=shots)["cuts"]
+    assert [len(cut["subjects"]) for cut in cuts] == [0] * 398 + [10] * 101
+
+
+def main():
+    server = start()
+    try:
+        subprocess.run(
+            ["psql", "--no-psqlrc", "--quiet", "--set=ON_ERROR_STOP=1", os.environ["DATABASE_URL"]],
+            input=FILM, text=True, stdout=subprocess.DEVNULL, check=True,
+        )
+        token = call(None, "POST", "/login", {"name": "admin", "password": PASSWORD})["token"]
+        check_whole_film(token)
+    finally:
+        server.kill()
+
+
+main()
