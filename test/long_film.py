@@ -1,7 +1,8 @@
 #!/usr/bin/env python3
 """Asks the built server about a film of 399,000 circled notes, which is just under its limit.
 
-The notes are loaded with psql, since logging them one by one would take minutes.
+The notes are loaded with psql, since logging them one by one would take minutes. Arguments,
+if any, are the server's memory, a length to pad each name to, and the share of notes that are odd.
 """
 import http.client
 import json
@@ -10,11 +11,16 @@ import subprocess
 import sys
 import time
 
+# README.md says that this much memory is enough.
+MEMORY, NAME_LENGTH, ODD_SHARE = sys.argv[1:] or ("1G", 0, 0.05)
 PASSWORD = "a long password"
 LABELS = [f"{number}{setup}" for number in range(1, 400) for setup in ["", "A", "B", "C", "D"]]
 
-# Each take has 4 props and 6 costumes on each of 5 stretches, and 1 note in 20 has the other value.
-FILM = """
+# Each take has 4 props and 6 costumes on each of 5 stretches.
+FILM = f"""
+create function pg_temp.padded(name text) returns text
+return name || repeat('x', {NAME_LENGTH} - length(name));
+
 insert into take (scene, scene_key, take_number, is_circled)
 select number || setup, lpad(number::text, 6, '0') || setup, take_number, true
 from generate_series(1, 399) number, unnest(array['', 'A', 'B', 'C', 'D']) setup,
@@ -22,13 +28,13 @@ from generate_series(1, 399) number, unnest(array['', 'A', 'B', 'C', 'D']) setup
 
 select setseed(0);
 insert into note (take_id, author_id, kind, character, item, value, first_line, last_line)
-select take.id, st_member.id, kind, character, item,
-  case when random() < 0.05 then odd else usual end, line, line + 9
+select take.id, st_member.id, kind, pg_temp.padded(character), pg_temp.padded(item),
+  case when random() < {ODD_SHARE} then odd else usual end, line, line + 9
 from take, st_member, generate_series(1, 41, 10) line, (
   select 'prop', 'detective morales', item, 'left', 'right'
   from unnest(array['car keys', 'wine glass', 'evidence bag', 'police notebook']) item
   union all
-  select 'costume', character, item, 'buttoned', 'open'
+  select 'costume', character, item, pg_temp.padded('buttoned'), pg_temp.padded('open')
   from unnest(array['detective morales', 'anna']) character,
     unnest(array['leather jacket', 'overcoat', 'shirt collar']) item
 ) subjects (kind, character, item, usual, odd);
@@ -37,7 +43,7 @@ analyze take, note
 
 
 def start():
-    env = dict(os.environ, ADMIN_NAME="admin", ADMIN_PASSWORD=PASSWORD)
+    env = dict(os.environ, ADMIN_NAME="admin", ADMIN_PASSWORD=PASSWORD, STET_MEMORY=MEMORY)
     with open("server.log", "a") as log:
         server = subprocess.Popen([os.environ["PROGRAM"]], env=env, stdout=log, stderr=log)
     for _ in range(600):
@@ -70,10 +76,10 @@ def ask(token, path, **body):
 
 
 def check_whole_film(token):
-    each_label = [
-        found for scene in LABELS
-        for found in call(token, "POST", "/questions/disagreements", {"scene": scene})["disagreements"]
-    ]
+    each_label = []
+    for scene in LABELS:
+        answer = call(token, "POST", "/questions/disagreements", {"scene": scene})
+        each_label += answer["disagreements"]
     assert len(each_label) > len(LABELS)
     whole = ask(token, "/questions/disagreements")
     assert whole["disagreements"] == each_label and whole["has_notes"]
@@ -86,6 +92,33 @@ def check_whole_film(token):
     nobody = ask(token, "/questions/takes", character="nobody")
     assert nobody["takes"] == [] and nobody["disagreements"] == []
 
+    notes = [note for take in showing["takes"] for note in take["notes"]]
+    check_narrower(token, notes, each_label)
+
+
+def check_narrower(token, notes, disagreements):
+    """Narrows each question by each field in turn. It should get that part of the whole answer."""
+    sample = next(note for note in notes if note["kind"] == "costume")
+    for field in ["scene", "kind", "character", "item", "value"]:
+        wanted = sample[field]
+        found = [
+            it for it in disagreements
+            if field == "value" or wanted in [part.get(field) for part in [it["subject"], *it["values"]]]
+        ]
+        showing = ask(token, "/questions/takes", **{field: wanted})
+        shown = [note for take in showing["takes"] for note in take["notes"]]
+        assert shown == [note for note in notes if note[field] == wanted]
+        assert showing["disagreements"] == found
+        if field != "value":
+            answer = ask(token, "/questions/disagreements", **{field: wanted})
+            assert answer["disagreements"] == found
+
+    assert len(ask(token, "/questions/line", scene=LABELS[-1], line=42)["findings"]) == 10
+    page = ask(token, "/search", sort="-id", limit=500)
+    assert page["items"] == sorted(notes, key=lambda note: -note["id"])[:500]
+
+
+def check_cut_list(token):
     # This visits every scene, and then stays in the last one.
     shots = [
         {"scene": str(min(n, 399)), "take": n % 4 + 1, "first_line": 1, "last_line": 10}
@@ -104,6 +137,7 @@ def main():
         )
         token = call(None, "POST", "/login", {"name": "admin", "password": PASSWORD})["token"]
         check_whole_film(token)
+        check_cut_list(token)
     finally:
         server.kill()
 
