@@ -47,7 +47,7 @@ None.
 - A shot's lines needn't be ones that its take has notes on.
 - Each offered take mends its own cut with the rest of the list as it was sent. Takes that are offered for two neighboring shots may jump against each other, and that includes one from each of a cut's two lists.
 - A question that nothing matches gets empty lists, even if there's no such scene. Only the answer about disagreements has `has_notes` to tell that from agreement.
-- An answer comes whole and never in pages. A film is taken to have fewer than 400,000 circled notes, and a question that's too large fails.
+- An answer comes whole and never in pages. Every question about a film with fewer than 400,000 circled notes is answered, within README.md's limits, and one that's too large fails.
 - A search doesn't see takes that aren't circled. A supervisor reads such a take's notes from the take itself.
 - Notes are numbered in one sequence. Crew may see from the gaps how many are on uncircled takes, but never what those say.
 - In a search, a scene can only be compared with a label, and not by `contains` or `like`. `scene starts_with "12"` finds 12 and 12A, but not 120. Ties are sorted by scene, take and first line.

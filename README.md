@@ -132,8 +132,9 @@ Both lists are always there, and are empty unless the cut jumps. Each cut is jud
 - **Some other spellings make different names,** whose takes aren't compared: full-width letters, a Cyrillic letter that looks like a Latin one, and Turkish capitals (IŞIK and Işık). Names sort by their bytes, so Émile comes after Zoe.
 - **Suffixes sort as in a dictionary,** so 12AA comes between 12A and 12B, and not after 12Z.
 - **A search only sees circled takes.** A supervisor reads another take's notes from the take itself. Crew can't read those, but can estimate how many there are from the gaps in notes' ids.
-- **An answer has to fit in 256 MB.** One about a whole film of 180,000 notes takes about 2 seconds. It fails with 500 at 400,000 notes, or with thousands of different values for one subject at once. Ask about a scene or an item instead.
-- **A cut list takes longer the more takes there are to try.** 500 shots across a film of 180,000 notes take under a second. With every cut jumping in one scene of 300 circled takes, each with 200 subjects at once, they take about 20 seconds, and a list that takes over 30 fails with 503. The request's body may be up to 1 MiB.
+- **A film may have up to 400,000 circled notes, on a server with 1 GB of memory.** That's with ordinary names, and one question about the whole film at a time. Such a question holds all of the film's notes, however short its answer is, and takes up to 600 MB and about 3 seconds. So add 700 MB for each other one that may be asked at once, or some will get 500. If every name has 200 letters, one takes up to 3.5 GB and 15 seconds, and the server needs 5 GB. Its memory is `STET_MEMORY`, as in `STET_MEMORY=2G`, or else all of its container's or machine's, and Postgres needs its own.
+- **The true limit is on what one question needs, and not on the count.** It gets 500 if it needs over 4 GiB, or over three quarters of the server's memory, and it fails if it takes over 30 seconds. Under 400,000 notes, that can happen with the longest names in an alphabet that takes more bytes, or with thousands of different values for one subject at once. Ask about a scene or an item instead.
+- **A cut list takes longer the more takes there are to try.** 500 shots across a film of 399,000 notes take under 2 seconds. With every cut jumping in one scene of 300 circled takes, each with 200 subjects at once, they take about 20 seconds, and a list that takes over 30 fails with 503. The request's body may be up to 1 MiB.
 
 ## What's proved
 The proofs about answers start from the notes that were read from the database, and stop before the answer is written as JSON. So they leave out these:
@@ -175,6 +176,7 @@ The database refuses these writes, whichever program sends them:
 - The same for a cut list, whose whole replies are compared with a model too (src/cut_model.tests). Refusing a list for its length or for a bad shot is only tested as well (src/cut.tests).
 - Search. Its filters, orders and pages are compared with that model too (src/search_model.tests).
 - That a crew member's whole reply to a search or a question, including its cursor or its refusal, is the same whatever the uncircled takes' notes say (src/uncircled.tests). How long a reply takes isn't compared.
+- That each kind of question is answered on a film of 399,000 notes, in 1 GB (test/long_film.py). slow/longest_names.sh does the same with the longest names, in 5 GB. The gate doesn't run that one, so give it `PROGRAM`, `PORT` and an empty `DATABASE_URL` by hand.
 - That an answer is about one moment, even while the log is changing.
 - Reading a scene label in another spelling, such as 012a.
 - Saving and matching a name in one spelling, whatever its case, spacing, invisible characters or style of quote or dash (src/name.tests, src/spelling.tests). The same for notes from older builds, and that such a build doesn't start (src/database.tests).

@@ -17,8 +17,10 @@ import ./search
 import ./takes { Slate }
 
 pub fn add_routes(edit router: http.Router<Text>) {
-  // A question about a whole film reads all of its notes, and that can outlast the usual 250 ms.
-  router.with(http.Options { cpu: 5s }, group => {
+  // A question about a whole film holds all of its notes, which needs more than the usual 250 ms
+  // and 256 MiB. Just under 400,000 take 0.6 GiB with ordinary names, and over 3 GiB with the
+  // longest.
+  router.with(http.Options { cpu: 5s, memory: 4 << 30 }, group => {
     group.write("POST /questions/line", ask_about_line)
     group.write("POST /questions/disagreements", ask_for_disagreements)
     group.write("POST /questions/takes", ask_which_takes)

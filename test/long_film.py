@@ -4,6 +4,7 @@
 The notes are loaded with psql, since logging them one by one would take minutes. Arguments,
 if any, are the server's memory, a length to pad each name to, and the share of notes that are odd.
 """
+import gc
 import http.client
 import json
 import os
@@ -103,7 +104,8 @@ def check_narrower(token, notes, disagreements):
         wanted = sample[field]
         found = [
             it for it in disagreements
-            if field == "value" or wanted in [part.get(field) for part in [it["subject"], *it["values"]]]
+            if field == "value"
+            or any(part.get(field) == wanted for part in [it["subject"], *it["values"]])
         ]
         showing = ask(token, "/questions/takes", **{field: wanted})
         shown = [note for take in showing["takes"] for note in take["notes"]]
@@ -129,6 +131,7 @@ def check_cut_list(token):
 
 
 def main():
+    gc.disable()  # It would spend longer on the large answers than the server does.
     server = start()
     try:
         subprocess.run(
