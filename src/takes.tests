@@ -1,5 +1,5 @@
 import tasks
-import server/scenarios
+import server/scenarios { Reply, TestClient }
 import ./main { column, hired, with_server }
 
 with scenarios
@@ -15,8 +15,8 @@ test "a supervisor circles a take, and other crew can only look" {
       == `[{"id":1,"scene":"12A","take":3,"is_circled":true}]`
     expect scenarios.anonymous().get("/takes").status() == 401
 
-    expect main.put_take(sam, "A12", 1, true).status() == 404
-    expect main.put_take(sam, "12", 0, true).status() == 404
+    expect main.put_take(sam, "A12", 1, true).status() == 400
+    expect main.put_take(sam, "12", 0, true).status() == 400
     expect sam.put("/scenes/12/takes/1", `{}`).status() == 400
   })
 }
@@ -41,5 +41,36 @@ test "when two supervisors add one take at once, there's one take" {
     statuses = tasks.map_index(2, i => main.put_take(supervisors[i], "12", 1, true).status())
     expect statuses == [200, 200]
     expect supervisors[0].get("/takes").int_at("items.size") == 1
+  })
+}
+
+const label_rule: Str = "must be a scene label, such as 12 or 12A"
+const number_rule: Str = "must be 1 to 999999"
+
+// Calls each route that has a take in its path.
+fn call_all(client: TestClient, scene: Str, number: Str) -> List<Reply> {
+  path = "/scenes/{scene}/takes/{number}"
+  note = `{"kind":"eyeline","character":"anna","value":"door","first_line":1,"last_line":9}`
+  [
+    client.put(path, `{"is_circled":true}`),
+    client.post("{path}/notes", note),
+    client.get("{path}/notes"),
+  ]
+}
+
+test "a path with a bad label or take number is told what a good one looks like" {
+  with_server(() => {
+    sam = hired("sam", "supervisor")
+    for (scene, number, rule) in [
+      ("A12", "1", label_rule),
+      ("1000000", "1", label_rule),
+      ("12", "0", number_rule),
+    ] {
+      for reply in call_all(sam, scene, number) {
+        expect reply.status() == 400 and reply.text_at("error").contains(rule)
+      }
+    }
+
+    expect sam.get("/scenes/12/takes/9/notes").status() == 404
   })
 }
