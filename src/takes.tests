@@ -74,3 +74,34 @@ test "a path with a bad label or take number is told what a good one looks like"
     expect sam.get("/scenes/12/takes/9/notes").status() == 404
   })
 }
+
+test "whatever a path's label and number are, 404 only means that the take wasn't added" {
+  good_labels: [Str] = ["0", "012a", "12%41", "999999ZZZZZZZZ"]
+  bad_labels: [Str] = [
+    "A", "12A1", "-1", "1.5", "%2012", "12%C3%89", "1ABCDEFGHI", "9999999999999999999999",
+  ]
+  good_numbers: [Str] = ["1", "02", "+3", "999999"]
+  bad_numbers: [Str] = ["-1", "1000000", "one", "1.0", "1A", "%201", "9999999999999999999999"]
+  with_server(() => {
+    (sam, ed) = (hired("sam", "supervisor"), hired("ed", "crew"))
+    for scene in good_labels + bad_labels {
+      for number in good_numbers + bad_numbers {
+        if good_labels.has(scene) and good_numbers.has(number) {
+          expect call_all(sam, scene, number).map(reply => reply.status()) == [200, 201, 200]
+          continue
+        }
+
+        // The path is judged before the body.
+        rule = if bad_labels.has(scene) { label_rule } else { number_rule }
+        no_body = sam.put("/scenes/{scene}/takes/{number}", "")
+        for reply in call_all(sam, scene, number) + [no_body] {
+          expect reply.status() == 400 and reply.text_at("error").contains(rule)
+        }
+      }
+    }
+
+    // And the caller is judged before the path.
+    expect call_all(ed, "A12", "0").all(reply => reply.status() == 403)
+    expect call_all(scenarios.anonymous(), "A12", "0").all(reply => reply.status() == 401)
+  })
+}
