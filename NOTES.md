@@ -33,6 +33,7 @@ None.
 - A scene label is a number up to 999,999 and up to 8 letters from A to Z. Case and leading zeros don't count. A label with a prefix, such as A12, is refused.
 - Suffixes sort as in a dictionary, so 12A < 12AA < 12B.
 - Lines and takes are numbered from 1 to 999,999.
+- A label or a take number in a path that isn't valid gets 400, which says what a valid one looks like. A valid one that names no take gets 404.
 - Labels with the same number, such as 12 and 12A, are setups of one scene. A cut list compares takes across them. The other questions compare takes only within one label.
 - A take has to be added before its notes. It's never deleted, and keeps its notes if it loses its circle.
 - A note isn't edited. Any supervisor may delete it and log another.
