@@ -12,6 +12,12 @@ fn found(client: TestClient, filter: Str, sort: Str, field: Str) -> Text {
   main.column(send(client, filter, sort), "items", field).join(" ")
 }
 
+fn page(client: TestClient, sort: Str, after: Text?) -> Reply {
+  var body = json.object().put("sort", sort).put("limit", 3)
+  if after is some(cursor) { body = body.put("after", cursor) }
+  client.post("/search", body.finish())
+}
+
 test "crew search and sort notes by scene, character and prop" {
   with_server(() => {
     _ = log(shoot_film(), "100", 1, "prop anna Éclair both", 1, 2)
@@ -91,6 +97,22 @@ test "scenes are compared and paged in script order" {
     expect main.column(first, "items", "scene") == ["120", "13", "12B"]
     rest = json.object().put("sort", "-scene").put("after", first.text_at("next")).finish()
     expect main.column(sam.post("/search", rest), "items", "scene") == ["12AA", "12A", "12", "2"]
+  })
+}
+
+test "a page's next is refused with the opposite sort" {
+  (sort, opposite) = each(("id", "-id"), ("-id", "id"), ("character", "-character"))
+  with_server(() => {
+    sam = hired("sam", "supervisor")
+    _ = put_take(sam, "12", 1, true)
+    for character in "a b c d e f".words() {
+      expect log(sam, "12", 1, "eyeline {character} door", 1, 1).status() == 201
+    }
+
+    next = page(sam, sort, none).text_at("next")
+    rest = main.column(page(sam, sort, next), "items", "character").join(" ")
+    expect rest == if sort == "-id" { "c b a" } else { "d e f" }
+    expect page(sam, opposite, next).status() == 400
   })
 }
 
