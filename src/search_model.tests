@@ -138,6 +138,45 @@ test "so do conditions and orders that are combined, as the log changes" (seed: 
   })
 }
 
+test "a page's next carries on in its own order, and is refused by any other" {
+  set_time_limit(120s)
+  with_server(() => {
+    var rng = random.new(1), log = Film()
+    ed = hired("ed", "crew")
+    for _ in 0..60 { log.change(edit rng) }
+    circled = log.circled()
+
+    for field in sort_fields {
+      // These differ in the direction of one key, wherever that is.
+      var sorts: List<List<Text>> = [[], ["scene", "take", "first_line", "-id"]]
+      for key in [field, "-{field}"] {
+        sorts.append([[key], [key, field], ["kind", key], ["-kind", key], [key, "-id"]])
+      }
+
+      for sort in sorts {
+        first = Search { filter: "", sort: sort.join(","), limit: 3 }
+        after = ed.post("/search", json.encode(first)).text_at("next")
+        expected = in_order(circled, sort)
+        for other in sorts {
+          if in_order(circled, other) == expected { continue }
+          reply = ed.post("/search", json.encode(Search { ..first, sort: other.join(","), after }))
+          expect (sort, other, reply.status()) == (sort, other, 400)
+        }
+
+        rest = ed.post("/search", json.encode(Search { ..first, after }))
+        expect json.decode<Page>(rest.body).items == expected[3..6]
+      }
+    }
+
+    // One order may be written in several ways.
+    after = ed.post("/search", `{"limit":3}`).text_at("next")
+    for sort in ["scene", " scene, take", "scene,scene", "scene,take,first_line,id"] {
+      rest = ed.post("/search", json.encode(Search { filter: "", sort, limit: 3, after }))
+      expect json.decode<Page>(rest.body).items == in_order(circled, [])[3..6]
+    }
+  })
+}
+
 // ## Parts of names
 
 // Names that differ only in where their words end.
