@@ -79,7 +79,7 @@ An empty list of disagreements is only an all-clear if `has_notes` is true. That
 
 Lists of takes, notes and queries come in pages: pass `limit`, and a page's `next` as `after`. An answer to a question is never cut short.
 
-A `filter` compares `scene`, `take`, `kind`, `character`, `item`, `prop`, `value`, `first_line`, `last_line`, `author` or `id` by `=`, `!=`, `<`, `<=`, `>`, `>=`, `in (…)`, `contains`, `starts_with` or `like`, joined by `and`, `or` and `not`. `prop` is a prop note's item, and null for other notes. A `sort` lists the same fields, with `-` for descending.
+A `filter` compares `scene`, `take`, `kind`, `character`, `item`, `prop`, `value`, `first_line`, `last_line`, `author` or `id` by `=`, `!=`, `<`, `<=`, `>`, `>=`, `in (…)`, `contains`, `starts_with` or `like`, joined by `and`, `or` and `not`. `prop` is a prop note's item, and null for other notes. A `sort` lists the same fields, with `-` for descending. A page's `next` gets 400 with a sort that's a different order.
 
 ## Cut lists
 `shots` is 2 to 500 of `{scene, take, first_line, last_line}`, in screen order. They may skip lines, go back or reuse a take. If a shot's lines are backward, or its take doesn't exist or isn't circled, the list gets 400, with an error such as `shot 2 isn't circled`. That names the first such shot, counting from 1.

@@ -170,7 +170,7 @@ data Search is Json {
 }
 
 fn search_notes(member: SignedIn<Text>, asked: Search) -> Recorded<db.Page<Note>> {
-  query = search.query(access.circled_notes(member), asked.filter, asked.sort)
-  page = query.page<Note>(db.PageRequest { after: asked.after, limit: asked.limit })
+  wanted = db.PageRequest { after: asked.after, limit: asked.limit }
+  page = search.find(access.circled_notes(member), asked.filter, asked.sort, wanted)
   queries.record(member, :search, asked, page)
 }

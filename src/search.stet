@@ -1,21 +1,55 @@
-// Turns a member's typed conditions and sort order into a query on the circled notes.
+// Turns a member's typed conditions and sort order into a page of the circled notes.
 import error
 import filters { Comparison, Filter, Operand }
 import sql
+import server/db { Page, PageRequest }
 import server/db_query { column }
 import server/members_sql
 import ./access { FullNote }
 import ./name
+import ./note { Note }
 import ./scene
 
 // Whatever `sort` leaves tied is in script order.
-pub fn query(notes: sql.Rows<FullNote>, conditions: Str, sort: Str) -> db_query.Query {
+pub fn find(
+  notes: sql.Rows<FullNote>,
+  conditions: Str,
+  sort: Str,
+  wanted: PageRequest,
+) -> Page<Note> {
   var filter = if conditions.is_blank() { filters.everything() } else { filters.parse(conditions) }
   check_scenes(filter)
   fold_names(edit filter)
   order = filters.parse_sort(sort) + filters.parse_sort("scene,take,first_line")
   keyed = with_author_keys(notes)
-  db_query.build("notes", filter, order, _ => describe(keyed))
+  query = db_query.build("notes", filter, order, _ => describe(keyed))
+
+  // The library checks that a cursor has the right fields, but not that it has their directions. So
+  // each of ours begins with its order.
+  prefix = cursor_prefix(order)
+  var after: Text? = none
+  if wanted.after is some(cursor) {
+    after = cursor.strip_prefix(prefix) else fail error.bad_request(
+      "after has to be the value of next from an earlier page in this order"
+    )
+  }
+
+  found = query.page<Note>(PageRequest { after, limit: wanted.limit })
+  Page { items: found.items, next: found.next.map(cursor => prefix + cursor) }
+}
+
+// Lists the keys that decide the order, as in "-take.scene.first_line.id.". A field can only decide
+// once, and nothing can after the id, which breaks any ties that are left.
+fn cursor_prefix(order: [filters.Sort]) -> Text {
+  var prefix = "", seen = Set<Text>()
+  for key in order {
+    field = key.path.join(".")
+    if not seen.add(field) { continue }
+    prefix.add(if key.descending { "-{field}." } else { "{field}." })
+    if field == "id" { return prefix }
+  }
+
+  prefix + "id."
 }
 
 data KeyedNote is sql.Row { full: FullNote, author_key: Text? }
