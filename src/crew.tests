@@ -94,3 +94,11 @@ test "such an admin can't disable or demote themselves either" {
     expect signed_in("admin").patch("/crew/{id}", change).status() == 403
   })
 }
+
+test "an empty change to a member who doesn't exist gets 404" {
+  with_server(() => {
+    (id, admin) = (hire("sam", "supervisor"), signed_in("admin"))
+    expect admin.patch("/crew/9999", `{}`).status() == 404
+    expect admin.patch("/crew/{id}", `{}`).status() == 204
+  })
+}
