@@ -102,3 +102,19 @@ test "an empty change to a member who doesn't exist gets 404" {
     expect admin.patch("/crew/{id}", `{}`).status() == 204
   })
 }
+
+test "whatever an admin would change about a member, it's 404 just when there's no such member" {
+  with_server(() => {
+    (id, admin) = (hire("sam", "supervisor"), signed_in("admin"))
+    for (member, status) in [(id, 204), ("sam", 404), ("{id}0", 404)] {
+      for role in ["", `"role":null`, `"role":"crew"`] {
+        for disabled in ["", `"is_disabled":null`, `"is_disabled":true`, `"is_disabled":false`] {
+          body = "\{{[role, disabled].filter(field => not field.is_empty()).join(",")}}"
+          expect (body, admin.patch("/crew/{member}", body).status()) == (body, status)
+        }
+      }
+
+      expect admin.put("/crew/{member}/password", `{"password":"a fresh start"}`).status() == status
+    }
+  })
+}
