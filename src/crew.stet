@@ -1,4 +1,5 @@
 // The crew's accounts. Nobody signs up by themselves: an admin adds each member.
+import error
 import json { Json }
 import server/account
 import server/db { Tx }
@@ -95,6 +96,11 @@ data MemberChange is Json { role: Role? = none, is_disabled: Bool? = none }
 
 // Someone who leaves is disabled and never removed, so their notes and queries keep their name.
 fn change_member(admin: Staff<Text>, edit tx: Tx, id: Text, change: MemberChange) {
+  // The calls below look the member up, but an empty change makes none of them.
+  _ = error.found(
+    tx.one<Text>("select id from {members_sql.member_names()} member where id = {id}")
+  )
+
   permission = members.as_staff(admin)
   match change.is_disabled {
     some(true) => members.disable(edit tx, id, permission, accounts)
