@@ -10,7 +10,7 @@ import ./access { Supervisor }
 import ./name { Name }
 import ./note { Kind, Line, Note }
 import ./scene { Label }
-import ./takes { NumberInPath }
+import ./takes { TakeNumber }
 
 pub fn add_routes(edit router: http.Router<Text>) {
   router.change("POST /scenes/:scene/takes/:number/notes", add_note)
@@ -46,11 +46,11 @@ fn add_note(
   supervisor: Supervisor,
   edit tx: Tx,
   scene: Label,
-  number: NumberInPath,
+  number: TakeNumber,
   new: NewNote,
 ) -> Created<Note> {
   new.check()
-  take_id = takes.find_id(edit tx, supervisor.caller, scene, number.value)
+  take_id = takes.find_id(edit tx, supervisor.caller, scene, number)
   id = row.required(tx.execute_one<Int>("""
     insert into {access.notes_to_add(supervisor)}
       (take_id, kind, character, item, value, first_line, last_line)
@@ -65,10 +65,10 @@ fn list_notes(
   supervisor: Supervisor,
   edit tx: Tx,
   scene: Label,
-  number: NumberInPath,
+  number: TakeNumber,
   paging: owned.Wanted<500>,
 ) -> Page<Note> {
-  take_id = takes.find_id(edit tx, supervisor.caller, scene, number.value)
+  take_id = takes.find_id(edit tx, supervisor.caller, scene, number)
   tx.page<Note>(access.all_notes(supervisor).where("take_id = {take_id}"), "id", paging.page())
 }
 

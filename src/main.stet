@@ -57,7 +57,7 @@ fn main() {
         port,
         http_config,
         request => members_sql.identify_caller(request, database.accounts),
-        http.json_errors,
+        (request, failure) => http.json_errors(request, takes.explain_bad_path(failure)),
         add_routes,
       )
     }

@@ -1,6 +1,4 @@
 // Scene labels such as 12 and 12A, in the script's order.
-import error
-import server/http
 
 pub type Number = Int where 0 <= it <= 999_999
 pub type Suffix = Text where it.size <= 8 and it.bytes.all(letter => letter is 'A'..='Z')
@@ -13,19 +11,9 @@ Label is Shown {
   fn text(self) -> Text { "{@number}{@suffix}" }
 }
 
-const label_rule: Literal = "must be a scene label, such as 12 or 12A"
-
 pub Label is FromText {
-  misfit = label_rule
+  misfit = "must be a scene label, such as 12 or 12A"
   fn read(text: Str) -> Label? { parse(text) }
-}
-
-// A bad label in a path gets 400. The library would give 404, and not say why.
-pub Label is http.Input {
-  source = :path
-  fn read(request: http.Request, name: Str) -> Label {
-    error.check_field(name, parse(request.any_sent().param(name)), label_rule)
-  }
 }
 
 // Case and leading zeros don't count, so 012a is 12A.

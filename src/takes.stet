@@ -18,18 +18,17 @@ pub fn add_routes(edit router: http.Router<Text>) {
 
 pub type TakeNumber = Int where 1 <= it <= 999_999
 
-// A bad number in a path gets 400, as a bad label does. A plain TakeNumber would get 404.
-pub data NumberInPath { value: TakeNumber }
-
-pub NumberInPath is http.Input {
-  source = :path
-  fn read(request: http.Request, name: Str) -> NumberInPath {
-    number = parse_number(request.any_sent().param(name))
-    NumberInPath { value: error.check_field(name, number, "must be 1 to 999999") }
+// The library gives 404 for a part of a path that doesn't fit its type, and only says which part.
+// For a label or a take number, this makes that a 400 that says what would fit.
+pub fn explain_bad_path(take failure: error.Error) -> error.Error {
+  if failure.status != 404 { return failure }
+  match error.field_of(failure) {
+    "scene" =>
+      error.with_field(error.bad_request("must be a scene label, such as 12 or 12A"), "scene")
+    "number" => error.with_field(error.bad_request("must be 1 to 999999"), "number")
+    else => failure
   }
 }
-
-fn parse_number(text: Str) -> TakeNumber? { TakeNumber.of(try text.to_int()) }
 
 // What names a take, as in "12A, take 2".
 pub data Slate { scene: Label, take_number: TakeNumber }
@@ -57,12 +56,12 @@ fn put_take(
   supervisor: Supervisor,
   edit tx: Tx,
   scene: Label,
-  number: NumberInPath,
+  number: TakeNumber,
   circling: Circling,
 ) -> Take {
   row.required(tx.execute_one<Take>("""
     insert into {access.takes_to_change(supervisor)} (scene, scene_key, take_number, is_circled)
-    values ({scene}, {scene.sort_key()}, {number.value}, {circling.is_circled})
+    values ({scene}, {scene.sort_key()}, {number}, {circling.is_circled})
     on conflict (scene_key, take_number) do update set is_circled = excluded.is_circled
     returning *
     """))
