@@ -300,6 +300,31 @@ test "a take isn't offered for the earlier shot if the cut into that shot would 
   })
 }
 
+test "both lists of offers are in order of label and then number, however the takes were added" {
+  with_server(() => {
+    sam = hired("sam", "supervisor")
+    for (scene, number, hand) in [
+      ("70B", 1, "left"),
+      ("70AA", 1, "left"),
+      ("70A", 10, "left"),
+      ("70A", 2, "left"),
+      ("70", 1, "right"),
+    ] {
+      expect put_take(sam, scene, number, true).status() == 200
+      expect log(sam, scene, number, "prop Anna glass {hand}", 1, 60).status() == 201
+    }
+
+    (left, right) = ("70A/2 70A/10 70AA/1 70B/1", "70/1")
+    for (shots, later, earlier) in [
+      ("70B/1 1-10, 70/1 11-20", left, right),
+      ("70/1 1-10, 70B/1 11-20", right, left),
+    ] {
+      expect in_brief(sam, shots) == ["jumps: glass jumps"]
+      expect offers(sam, shots) == [later] and earlier_offers(sam, shots) == [earlier]
+    }
+  })
+}
+
 test "the other questions still compare takes only within one label" {
   with_server(() => {
     (_, ed) = shoot_setups()

@@ -37,6 +37,38 @@ test "only supervisors add, read and delete a take's notes" {
   })
 }
 
+test "a take's notes are listed as they were logged, up to 500 at a time" {
+  with_server(() => {
+    (sam, path) = (hired("sam", "supervisor"), "/scenes/71/takes/1/notes")
+    _ = put_take(sam, "71", 1, true)
+    for item in ["Anna's glass", "cup-tall", `"hero" hat`] {
+      expect main.log_words(sam, "71", 1, ["prop", "Anna", item, "left"], 1, 60).status() == 201
+    }
+
+    first = sam.get("{path}?limit=2")
+    expect column(first, "items", "item") == ["anna's glass", "cup-tall"]
+    rest = sam.get("{path}?limit=2&after={first.text_at("next")}")
+    expect column(rest, "items", "item") == [`"hero" hat`] and main.is_last_page(rest)
+    for (limit, status) in [(500, 200), (0, 400), (501, 400)] {
+      expect sam.get("{path}?limit={limit}").status() == status
+    }
+  })
+}
+
+test "a name's length is counted as it's saved" {
+  with_server(() => {
+    sam = hired("sam", "supervisor")
+    _ = put_take(sam, "12A", 1, true)
+    (longest, one_short) = ("a".repeat(200), "a".repeat(199))
+    for (typed, saved) in [("{longest}\u{fffc}", longest), ("{one_short}--", "{one_short}-")] {
+      added = log(sam, "12A", 1, "prop Anna {typed} left", 1, 60)
+      expect added.status() == 201 and added.text_at("item") == saved
+    }
+
+    expect log(sam, "12A", 1, "prop Anna {longest}- left", 1, 60).status() == 400
+  })
+}
+
 test "a note that makes no sense is refused" {
   with_server(() => {
     sam = hired("sam", "supervisor")
@@ -68,5 +100,16 @@ test "a retry doesn't log a note twice, even if a reply is lost" {
     _ = simulate(only: [:lost_reply], () => log(once, "12A", 1, "eyeline anna door", 1, 9))
     expect log(once, "12A", 1, "eyeline anna door", 1, 9).status() == 201
     expect sam.get(notes_path).int_at("items.size") == 1
+  })
+}
+
+test "a key that's sent again with another note is refused" {
+  with_server(() => {
+    sam = hired("sam", "supervisor")
+    _ = put_take(sam, "72", 1, true)
+    once = sam.with_header("idempotency-key", "k")
+    expect log(once, "72", 1, "prop Anna glass left", 1, 60).status() == 201
+    expect log(once, "72", 1, "prop Anna glass right", 1, 60).status() == 409
+    expect column(sam.get("/scenes/72/takes/1/notes"), "items", "value") == ["left"]
   })
 }

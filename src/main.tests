@@ -39,6 +39,8 @@ pub fn column(reply: Reply, list: Str, field: Str) -> List<Text> {
   List.filled_by(reply.int_at("{list}.size"), i => reply.text_at("{list}.{i}.{field}"))
 }
 
+pub fn is_last_page(page: Reply) -> Bool { json.parse(page.body).at("next").opt_text() is none }
+
 // `what` is a kind, a character, an item unless it's an eyeline, and a value, as in
 // "prop anna glass left".
 pub fn log(client: TestClient, scene: Str, number: Int, what: Str, first: Int, last: Int) -> Reply {

@@ -26,6 +26,23 @@ test "each kind of query carries the member who made it" {
   })
 }
 
+test "queries are listed newest first, up to 100 at a time" {
+  with_server(() => {
+    ed = hired("ed", "crew")
+    for line in 1..=3 {
+      question = json.object().put("scene", "70").put("line", line).finish()
+      expect ed.post("/questions/line", question).status() == 200
+    }
+
+    first = ed.get("/queries?limit=2")
+    expect column(first, "items", "asked.line") == ["3", "2"]
+    rest = ed.get("/queries?limit=2&after={first.text_at("next")}")
+    expect column(rest, "items", "asked.line") == ["1"] and main.is_last_page(rest)
+    expect ed.get("/queries?limit=100").status() == 200
+    expect ed.get("/queries?limit=101").status() == 400
+  })
+}
+
 test "members who ask at once each see their own query, and an admin sees them all" {
   with_server(() => {
     names = ["ed", "flo", "sam"]

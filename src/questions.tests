@@ -91,6 +91,23 @@ test "a question that can't be read is refused" {
   })
 }
 
+test "a question refuses another question's field, names it, and isn't saved" {
+  with_server(() => {
+    ed = hired("ed", "crew")
+    for (path, question, field) in [
+      ("/questions/line", `{"scene":"70","line":1,"value":"left"}`, "value"),
+      ("/questions/disagreements", `{"value":"left"}`, "value"),
+      ("/questions/disagreements", `{"line":1}`, "line"),
+      ("/questions/takes", `{"line":1}`, "line"),
+    ] {
+      reply = ed.post(path, question)
+      expect reply.status() == 400 and reply.text_at("field") == field
+    }
+
+    expect ed.get("/queries").int_at("items.size") == 0
+  })
+}
+
 fn jumps(client: TestClient, question: Str) -> List<Text> {
   findings(client, "/questions/disagreements", question, "disagreements")
 }

@@ -49,6 +49,25 @@ test "a space at the end of a search's text still has to match" {
   })
 }
 
+test "quotes and dashes in a search's text are spelled as names are" {
+  with_server(() => {
+    sam = hired("sam", "supervisor")
+    _ = put_take(sam, "71", 1, true)
+    for item in ["Anna's glass", "cup-tall", `"hero" hat`] {
+      expect main.log_words(sam, "71", 1, ["prop", "Anna", item, "left"], 1, 60).status() == 201
+    }
+
+    for (filter, items) in [
+      (`item contains "--"`, "cup-tall"),
+      (`item like "%´s%"`, "anna's glass"),
+      (`item starts_with "«hero"`, `"hero" hat`),
+      (`item in ("ANNA´S GLASS", "cup—tall")`, "anna's glass cup-tall"),
+    ] {
+      expect found(sam, "scene = '71' and {filter}", "", "item") == items
+    }
+  })
+}
+
 test "an author or a kind is found in any case, and authors sort as other names do" {
   with_server(() => {
     for author in ["Zoé", "bob"] {
