@@ -3,8 +3,8 @@ part proofs/answer
 
 import json { Json }
 import ./finding {
-  Finding, Subject, are_separate, disagree, is_about, is_exact, is_real_disagreement, is_reported,
-  subject_of,
+  Finding, SetupSubject, are_separate, disagree, belongs_to, is_exact, is_real_disagreement,
+  is_reported, setup_subject_of,
 }
 import ./name { Name }
 import ./note { Kind, Line, Note }
@@ -21,7 +21,7 @@ pub spec fn is_on(note: Note, topic: Topic) -> Bool {
 }
 
 // A circled note on the topic is about the subject, and covers the line.
-pub spec fn is_asked_about(subject: Subject, notes: [Note], topic: Topic, line: Int) -> Bool {
+pub spec fn is_asked_about(subject: SetupSubject, notes: [Note], topic: Topic, line: Int) -> Bool {
   any note in notes { finding.counts(note, subject, line) and is_on(note, topic) }
 }
 
@@ -40,8 +40,9 @@ fn Topic.matches(self, note: Note) -> Bool {
 // A topic picks whole findings, and never some of their values. So asking about Anna's glass still
 // shows the take in which Ben holds it.
 fn Topic.picks(self, found: Finding) -> Bool {
-  allows(@kind, found.subject.kind)
-    and allows(@item, found.subject.item)
+  subject = found.subject.what.value
+  allows(@kind, subject.kind)
+    and allows(@item, subject.item)
     and found.values.any(value => allows(@character, value.character))
 }
 
@@ -56,7 +57,7 @@ pub fn at_line(notes: [Note], topic: Topic, line: Line) -> List<Finding> {
   claim result.all_distinct(found => found.subject)
   claim every note in notes {
     if note.is_circled and is_on(note, topic) and note.first_line <= line <= note.last_line {
-      any found in result { is_about(note, found.subject) }
+      any found in result { belongs_to(note, found.subject) }
     }
   }
 
@@ -109,8 +110,8 @@ pub fn disagreements(notes: [Note], topic: Topic) -> List<Finding> {
 // If the note counts, each of its lines on which takes disagree is in one of the findings.
 pub spec fn is_warned_of(note: Note, findings: [Finding], notes: [Note], topic: Topic) -> Bool {
   every line in note.first_line..=note.last_line {
-    if note.is_circled and is_on(note, topic) and disagree(notes, subject_of(note), line) {
-      is_reported(findings, subject_of(note), line)
+    if note.is_circled and is_on(note, topic) and disagree(notes, setup_subject_of(note), line) {
+      is_reported(findings, setup_subject_of(note), line)
     }
   }
 }

@@ -4,10 +4,10 @@ part proofs/cut
 import json { Json }
 import ./note { Line, Note }
 import ./printed {
-  Printed, Subject, Value, any_covers, are_the_values, is_about, is_at, is_group, is_logged, shows,
-  slate_of, subject_of,
+  Printed, Value, any_covers, are_the_values, is_at, is_group, is_logged, shows, slate_of,
 }
 import ./scene { Label }
+import ./subject { Subject, is_about, subject_of, subject_order }
 import ./takes { Slate, TakeNumber }
 
 pub data Shot { scene: Label, take_number: TakeNumber, first_line: Line, last_line: Line }
@@ -105,7 +105,7 @@ fn compare(log: Printed, from: Point, to: Point) -> List<Comparison> {
 // Labels with the same number are setups of one scene.
 fn are_one_scene(one: Label, other: Label) -> Bool { one.number == other.number }
 
-// Returns each subject with a note on either side, in the order that findings have.
+// Returns each subject with a note on either side, in order.
 fn subjects_across(log: Printed, from: Point, to: Point) -> List<Subject> {
   claim every subject in result {
     is_logged(log.notes, subject, from.slate(), from.line)
@@ -120,7 +120,7 @@ fn subjects_across(log: Printed, from: Point, to: Point) -> List<Subject> {
 
   var subjects =
     Set.of(log.subjects_at(from.slate(), from.line) + log.subjects_at(to.slate(), to.line)).keys()
-  subjects.sort_by(it => (Int(it.kind), it.item?.key else "", it.character?.key else ""))
+  subjects.sort_by(it => subject_order(it.kind, it.item, it.character))
   subjects
 }
 

@@ -1,21 +1,22 @@
 // What the circled takes show at a line, and whether they disagree.
 part proofs/finding
 
+import format { Flat }
 import json { Json }
 import ./name { Name }
-import ./note { Kind, Line, Note, max_line }
+import ./note { Line, Note, max_line }
 import ./scene { Label }
+import ./subject { Subject, is_about, subject_of, subject_order }
 import ./takes { TakeNumber }
 
-// What has to match from take to take: a prop, one character's garment or one character's eyeline.
-// A prop has no `character`, since who holds it is one of the things that takes can disagree on.
-pub data Subject is Json { scene: Label, kind: Kind, character: Name?, item: Name? }
+// A subject in one setup, such as the glass in 12A. Questions compare takes only within one label.
+pub data SetupSubject is Json { scene: Label, what: Flat<Subject> }
 
 pub data Value is Json { character: Name, value: Name, takes: List<TakeNumber> }
 
 // Every value that a subject has, on each of these lines.
 pub data Finding is Json {
-  subject: Subject,
+  subject: SetupSubject,
   first_line: Line,
   last_line: Line,
   takes_disagree: Bool,
@@ -23,36 +24,34 @@ pub data Finding is Json {
 }
 
 // Groups the notes of circled takes. They're sorted first, which orders subjects, values and takes.
-pub fn by_subject(notes: [Note]) -> Map<Subject, List<Note>> {
+// A prop's subject has no character, so there the character orders its values.
+pub fn by_subject(notes: [Note]) -> Map<SetupSubject, List<Note>> {
   claim every subject, group in result { is_group(group, notes, subject) }
   claim every note in notes {
-    if note.is_circled { result.has(subject_of(note)) }
+    if note.is_circled { result.has(setup_subject_of(note)) }
   }
 
   var circled = notes.filter(note => note.is_circled)
   circled.sort_by(
     note => (
       note.scene,
-      Int(note.kind),
-      note.item?.key else "",
-      note.character,
+      subject_order(note.kind, note.item, note.character),
       note.value,
       note.take_number,
     )
   )
-  circled.group_by(note => subject_of(note))
+  circled.group_by(note => setup_subject_of(note))
 }
 
-pub fn subject_of(note: Note) -> Subject {
-  claim is_about(note, result)
+pub fn setup_subject_of(note: Note) -> SetupSubject {
+  claim belongs_to(note, result)
 
-  character = if note.kind is :prop { none } else { some(note.character) }
-  Subject { scene: note.scene, kind: note.kind, character, item: note.item }
+  SetupSubject { scene: note.scene, what: Flat(subject_of(note)) }
 }
 
 // `group` is the subject's notes, from `by_subject`.
-pub fn find(subject: Subject, group: [Note], line: Line) -> Finding {
-  proved require every note in group { note.is_circled and is_about(note, subject) }
+pub fn find(subject: SetupSubject, group: [Note], line: Line) -> Finding {
+  proved require every note in group { note.is_circled and belongs_to(note, subject) }
   claim result.subject == subject and result.first_line == line and result.last_line == line
   claim is_exact(result, group, line)
 
@@ -102,9 +101,9 @@ fn lacks_a_take(values: [Value]) -> Bool {
 }
 
 // Returns each subject's disagreements in turn. `groups` is from `by_subject`.
-pub fn all_disagreements(groups: Map<Subject, List<Note>>) -> List<Finding> {
+pub fn all_disagreements(groups: Map<SetupSubject, List<Note>>) -> List<Finding> {
   proved require every subject, group in groups {
-    every note in group { note.is_circled and is_about(note, subject) }
+    every note in group { note.is_circled and belongs_to(note, subject) }
   }
 
   claim every found in result {
@@ -126,8 +125,8 @@ pub fn all_disagreements(groups: Map<Subject, List<Note>>) -> List<Finding> {
 
 // Returns each stretch of lines on which takes disagree about the subject, in order. A stretch ends
 // where a value or one of its takes changes.
-fn disagreements(subject: Subject, group: [Note]) -> List<Finding> {
-  proved require every note in group { note.is_circled and is_about(note, subject) }
+fn disagreements(subject: SetupSubject, group: [Note]) -> List<Finding> {
+  proved require every note in group { note.is_circled and belongs_to(note, subject) }
   claim every found in result {
     found.subject == subject and is_real_disagreement(found, group)
   }
@@ -193,25 +192,18 @@ fn join_or_push(edit findings: List<Finding>, take found: Finding) {
 
 // ## The rules, in the spec's terms
 
-pub spec fn is_about(note: Note, subject: Subject) -> Bool {
-  note.scene == subject.scene
-    and note.kind == subject.kind
-    and note.item == subject.item
-    and if note.kind is :prop {
-      subject.character is none
-    } else {
-      subject.character == note.character
-    }
+pub spec fn belongs_to(note: Note, subject: SetupSubject) -> Bool {
+  note.scene == subject.scene and is_about(note, subject.what.value)
 }
 
-pub spec fn counts(note: Note, subject: Subject, line: Int) -> Bool {
-  note.is_circled and is_about(note, subject) and note.first_line <= line <= note.last_line
+pub spec fn counts(note: Note, subject: SetupSubject, line: Int) -> Bool {
+  note.is_circled and belongs_to(note, subject) and note.first_line <= line <= note.last_line
 }
 
 // Whether the take is circled, and has this value for the subject at the line.
 pub spec fn shows(
   notes: [Note],
-  subject: Subject,
+  subject: SetupSubject,
   line: Int,
   number: Int,
   character: Name,
@@ -226,7 +218,7 @@ pub spec fn shows(
 }
 
 // One take has a value that another lacks, though both have a note on the subject at the line.
-pub spec fn disagree(notes: [Note], subject: Subject, line: Int) -> Bool {
+pub spec fn disagree(notes: [Note], subject: SetupSubject, line: Int) -> Bool {
   any one in notes {
     any other in notes {
       counts(one, subject, line)
@@ -242,23 +234,23 @@ pub spec fn is_listed(note: Note, values: [Value]) -> Bool {
   }
 }
 
-pub spec fn is_group(group: [Note], notes: [Note], subject: Subject) -> Bool {
+pub spec fn is_group(group: [Note], notes: [Note], subject: SetupSubject) -> Bool {
   (every note in group {
-    note.is_circled and is_about(note, subject) and notes.has(note)
+    note.is_circled and belongs_to(note, subject) and notes.has(note)
   })
     and every note in notes {
-      if note.is_circled and is_about(note, subject) { group.has(note) }
+      if note.is_circled and belongs_to(note, subject) { group.has(note) }
     }
 }
 
-pub spec fn are_shown(values: [Value], notes: [Note], subject: Subject, line: Int) -> Bool {
+pub spec fn are_shown(values: [Value], notes: [Note], subject: SetupSubject, line: Int) -> Bool {
   every it in values {
     not it.takes.is_empty()
       and every number in it.takes { shows(notes, subject, line, number, it.character, it.value) }
   }
 }
 
-pub spec fn are_listed(notes: [Note], values: [Value], subject: Subject, line: Int) -> Bool {
+pub spec fn are_listed(notes: [Note], values: [Value], subject: SetupSubject, line: Int) -> Bool {
   every note in notes {
     if counts(note, subject, line) { is_listed(note, values) }
   }
@@ -306,13 +298,13 @@ pub spec fn is_real_disagreement(found: Finding, notes: [Note]) -> Bool {
     and every line in found.first_line..=found.last_line { is_exact(found, notes, line) }
 }
 
-pub spec fn is_reported(findings: [Finding], subject: Subject, line: Int) -> Bool {
+pub spec fn is_reported(findings: [Finding], subject: SetupSubject, line: Int) -> Bool {
   any found in findings {
     found.subject == subject and found.first_line <= line <= found.last_line
   }
 }
 
-pub spec fn are_all_reported(findings: [Finding], subject: Subject, notes: [Note]) -> Bool {
+pub spec fn are_all_reported(findings: [Finding], subject: SetupSubject, notes: [Note]) -> Bool {
   every line: Line {
     if disagree(notes, subject, line) { is_reported(findings, subject, line) }
   }

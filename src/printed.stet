@@ -1,13 +1,10 @@
 // The notes of the circled takes, arranged to look up what one take shows at one line.
 import json { Json }
-import ./finding
 import ./name { Name }
-import ./note { Kind, Note }
+import ./note { Note }
 import ./scene
+import ./subject { Subject, is_about, subject_of }
 import ./takes { Slate }
-
-// A finding's subject without its scene, so that it's the same in each setup.
-pub data Subject is Json { kind: Kind, character: Name?, item: Name? }
 
 pub data Value is Json { character: Name, value: Name }
 Value is Ordered
@@ -46,12 +43,6 @@ pub fn slate_of(note: Note) -> Slate {
   claim is_on(note, result)
 
   Slate { scene: note.scene, take_number: note.take_number }
-}
-
-pub fn subject_of(note: Note) -> Subject {
-  claim is_about(note, result)
-
-  Subject { kind: note.kind, character: finding.subject_of(note).character, item: note.item }
 }
 
 // Returns the takes that have notes, in every setup of the scene, by label and then by number.
@@ -135,16 +126,6 @@ fn values_of(notes: [Note]) -> List<Value> {
 pub fn any_covers(notes: [Note], line: Int) -> Bool { notes.any(note => note.covers(line)) }
 
 // ## What a take shows, in the spec's terms
-
-pub spec fn is_about(note: Note, subject: Subject) -> Bool {
-  note.kind == subject.kind
-    and note.item == subject.item
-    and if note.kind is :prop {
-      subject.character is none
-    } else {
-      subject.character == note.character
-    }
-}
 
 pub spec fn is_on(note: Note, slate: Slate) -> Bool {
   note.scene == slate.scene and note.take_number == slate.take_number

@@ -10,7 +10,7 @@ spec fn differ(values: [Value]) -> Bool {
 }
 
 // Takes disagree exactly when their values don't all have the same takes.
-proof fn verdict(values: [Value], notes: [Note], subject: Subject, line: Int) {
+proof fn verdict(values: [Value], notes: [Note], subject: SetupSubject, line: Int) {
   require are_shown(values, notes, subject, line), are_listed(notes, values, subject, line)
   require are_distinct(values)
   claim differ(values) == disagree(notes, subject, line)
@@ -54,7 +54,7 @@ pub proof fn group_stands_for_all(found: Finding, group: [Note], notes: [Note]) 
   }
 }
 
-pub proof fn group_has_each_disagreement(group: [Note], notes: [Note], subject: Subject) {
+pub proof fn group_has_each_disagreement(group: [Note], notes: [Note], subject: SetupSubject) {
   require is_group(group, notes, subject)
   claim every line: Line {
     if disagree(notes, subject, line) { disagree(group, subject, line) }
