@@ -1,20 +1,20 @@
 // The answer to each kind of question. These may be given any notes, circled or not, in any order.
 part proofs/answer
 
+import format { Flat }
 import json { Json }
 import ./finding {
   Finding, SetupSubject, are_separate, disagree, belongs_to, is_exact, is_real_disagreement,
   is_reported, setup_subject_of,
 }
 import ./name { Name }
-import ./note { Kind, Line, Note }
-import ./scene { Label }
-import ./takes { TakeNumber }
+import ./note { Kind, Line, Note, is_on_take }
+import ./takes { Slate }
 
 // What a question is about. A part that's none matches anything.
 pub data Topic { kind: Kind? = none, character: Name? = none, item: Name? = none }
 
-pub spec fn is_on(note: Note, topic: Topic) -> Bool {
+pub spec fn is_on_topic(note: Note, topic: Topic) -> Bool {
   (topic.kind is none or topic.kind == note.kind)
     and (topic.character is none or topic.character == note.character)
     and (topic.item is none or topic.item == note.item)
@@ -22,7 +22,9 @@ pub spec fn is_on(note: Note, topic: Topic) -> Bool {
 
 // A circled note on the topic is about the subject, and covers the line.
 pub spec fn is_asked_about(subject: SetupSubject, notes: [Note], topic: Topic, line: Int) -> Bool {
-  any note in notes { finding.counts(note, subject, line) and is_on(note, topic) }
+  any note in notes {
+    finding.counts(note, subject, line) and is_on_topic(note, topic)
+  }
 }
 
 pub spec fn is_all_asked_about(found: Finding, notes: [Note], topic: Topic) -> Bool {
@@ -56,7 +58,7 @@ pub fn at_line(notes: [Note], topic: Topic, line: Line) -> List<Finding> {
   claim every found in result { is_asked_about(found.subject, notes, topic, line) }
   claim result.all_distinct(found => found.subject)
   claim every note in notes {
-    if note.is_circled and is_on(note, topic) and note.first_line <= line <= note.last_line {
+    if note.is_circled and is_on_topic(note, topic) and note.first_line <= line <= note.last_line {
       any found in result { belongs_to(note, found.subject) }
     }
   }
@@ -110,7 +112,9 @@ pub fn disagreements(notes: [Note], topic: Topic) -> List<Finding> {
 // If the note counts, each of its lines on which takes disagree is in one of the findings.
 pub spec fn is_warned_of(note: Note, findings: [Finding], notes: [Note], topic: Topic) -> Bool {
   every line in note.first_line..=note.last_line {
-    if note.is_circled and is_on(note, topic) and disagree(notes, setup_subject_of(note), line) {
+    if note.is_circled
+        and is_on_topic(note, topic)
+        and disagree(notes, setup_subject_of(note), line) {
       is_reported(findings, setup_subject_of(note), line)
     }
   }
@@ -118,7 +122,7 @@ pub spec fn is_warned_of(note: Note, findings: [Finding], notes: [Note], topic: 
 
 // Tells takes that agree from a question that matched nothing.
 pub fn has_notes(notes: [Note], topic: Topic) -> Bool {
-  claim result == any note in notes { note.is_circled and is_on(note, topic) }
+  claim result == any note in notes { note.is_circled and is_on_topic(note, topic) }
 
   notes.any(note => note.is_circled and topic.matches(note))
 }
@@ -136,17 +140,13 @@ pub proof fn has_notes_fits_the_answers(notes: [Note], topic: Topic) {
 }
 
 // A take, with those of its notes that support an answer.
-pub data Support { scene: Label, take_number: TakeNumber, notes: List<Note> }
-pub Support is Json { take_number as "take" }
+pub data Support is Json { slate: Flat<Slate>, notes: List<Note> }
 
 // Returns each circled take that has a note on the topic, with `value` if that's given.
 pub fn takes_showing(notes: [Note], topic: Topic, value: Name?) -> List<Support> {
   claim every support in result {
     not support.notes.is_empty() and every note in support.notes {
-      notes.has(note)
-        and supports(note, topic, value)
-        and note.scene == support.scene
-        and note.take_number == support.take_number
+      notes.has(note) and supports(note, topic, value) and is_on_take(note, support.slate.value)
     }
   }
 
@@ -157,21 +157,18 @@ pub fn takes_showing(notes: [Note], topic: Topic, value: Name?) -> List<Support>
   }
 
   // No take is listed twice, and nor is a note, unless it was given twice.
-  claim result.all_distinct(support => (support.scene, support.take_number))
+  claim result.all_distinct(support => support.slate.value)
   claim every support in result {
     every note in support.notes { support.notes.count_of(note) == notes.count_of(note) }
   }
 
   found = supporting_notes(notes, topic, value)
-  groups = found.group_by(note => (note.scene, note.take_number))
-  prove every key, group in groups {
-    every note in group {
-      found.has(note) and note.scene == key.0 and note.take_number == key.1
-    }
+  groups = found.group_by(note => note.slate())
+  prove every slate, group in groups {
+    every note in group { found.has(note) and is_on_take(note, slate) }
   }
 
-  groups.entry_list()
-    .map(entry => Support { scene: entry.key.0, take_number: entry.key.1, notes: entry.value })
+  groups.entry_list().map(entry => Support { slate: Flat(entry.key), notes: entry.value })
 }
 
 fn supporting_notes(notes: [Note], topic: Topic, value: Name?) -> List<Note> {
@@ -189,7 +186,7 @@ fn supporting_notes(notes: [Note], topic: Topic, value: Name?) -> List<Note> {
 }
 
 pub spec fn supports(note: Note, topic: Topic, value: Name?) -> Bool {
-  note.is_circled and is_on(note, topic) and (value is none or value == note.value)
+  note.is_circled and is_on_topic(note, topic) and (value is none or value == note.value)
 }
 
 // The harm to rule out: something that was never printed changes what the editors are told. Takes

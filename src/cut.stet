@@ -2,10 +2,8 @@
 part proofs/cut
 
 import json { Json }
-import ./note { Line, Note }
-import ./printed {
-  Printed, Value, any_covers, are_the_values, is_at, is_group, is_logged, shows, slate_of,
-}
+import ./note { Line, Note, is_at }
+import ./printed { Printed, Value, any_covers, are_the_values, is_take_group, is_logged, shows }
 import ./scene { Label }
 import ./subject { Subject, is_about, subject_of, subject_order }
 import ./takes { Slate, TakeNumber }
@@ -484,7 +482,7 @@ pub proof fn an_offer_leaves_no_jump(
     take_number: slate.take_number,
   })
 
-  claim any note in log.notes { note.is_circled and slate_of(note) == slate }
+  claim any note in log.notes { note.is_circled and note.slate() == slate }
   claim check_list(log, mended)[at - 1].verdict is not :jumps
   claim if at + 1 < shots.size { check_list(log, mended)[at].verdict is not :jumps }
 
@@ -510,7 +508,7 @@ pub proof fn an_earlier_offer_leaves_no_jump(
     take_number: slate.take_number,
   })
 
-  claim any note in log.notes { note.is_circled and slate_of(note) == slate }
+  claim any note in log.notes { note.is_circled and note.slate() == slate }
   claim check_list(log, mended)[at].verdict is not :jumps
   claim if at > 0 { check_list(log, mended)[at - 1].verdict is not :jumps }
 

@@ -26,7 +26,7 @@ pub data Finding is Json {
 // Groups the notes of circled takes. They're sorted first, which orders subjects, values and takes.
 // A prop's subject has no character, so there the character orders its values.
 pub fn by_subject(notes: [Note]) -> Map<SetupSubject, List<Note>> {
-  claim every subject, group in result { is_group(group, notes, subject) }
+  claim every subject, group in result { is_setup_group(group, notes, subject) }
   claim every note in notes {
     if note.is_circled { result.has(setup_subject_of(note)) }
   }
@@ -234,7 +234,8 @@ pub spec fn is_listed(note: Note, values: [Value]) -> Bool {
   }
 }
 
-pub spec fn is_group(group: [Note], notes: [Note], subject: SetupSubject) -> Bool {
+// The group is just the circled notes on the subject, from all of the setup's takes.
+pub spec fn is_setup_group(group: [Note], notes: [Note], subject: SetupSubject) -> Bool {
   (every note in group {
     note.is_circled and belongs_to(note, subject) and notes.has(note)
   })

@@ -5,7 +5,7 @@ import server/row_ids { Id }
 import ./access { Notes }
 import ./name { Name }
 import ./scene { Label }
-import ./takes { TakeNumber }
+import ./takes { Slate, TakeNumber }
 
 pub const max_line = 999_999
 pub type Line = Int where 1 <= it <= max_line
@@ -36,4 +36,20 @@ pub fn Note.covers(self, line: Int) -> Bool {
   claim result == (@first_line <= line and line <= @last_line)
 
   @first_line <= line <= @last_line
+}
+
+pub fn Note.slate(self) -> Slate {
+  claim is_on_take(self, result)
+
+  Slate { scene: @scene, take_number: @take_number }
+}
+
+// ## In the spec's terms
+
+pub spec fn is_on_take(note: Note, slate: Slate) -> Bool {
+  note.scene == slate.scene and note.take_number == slate.take_number
+}
+
+pub spec fn is_at(note: Note, slate: Slate, line: Int) -> Bool {
+  is_on_take(note, slate) and note.first_line <= line <= note.last_line
 }

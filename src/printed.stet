@@ -1,7 +1,7 @@
 // The notes of the circled takes, arranged to look up what one take shows at one line.
 import json { Json }
 import ./name { Name }
-import ./note { Note }
+import ./note { Note, is_at, is_on_take }
 import ./scene
 import ./subject { Subject, is_about, subject_of }
 import ./takes { Slate }
@@ -32,24 +32,18 @@ fn arrange(circled: [Note]) -> Printed {
   for at, note in circled {
     invariant is_arranged(takes, circled[..at])
 
-    edit groups = takes.get_or_insert(slate_of(note), Map())
+    edit groups = takes.get_or_insert(note.slate(), Map())
     groups.get_or_insert(subject_of(note), []).push(note)
   }
 
   Printed { takes, notes: proof_only(circled) }
 }
 
-pub fn slate_of(note: Note) -> Slate {
-  claim is_on(note, result)
-
-  Slate { scene: note.scene, take_number: note.take_number }
-}
-
 // Returns the takes that have notes, in every setup of the scene, by label and then by number.
 pub fn Printed.takes_of(self, number: scene.Number) -> List<Slate> {
   claim every slate in result { slate.scene.number == number }
   claim every note in @notes {
-    if note.scene.number == number { result.has(slate_of(note)) }
+    if note.scene.number == number { result.has(note.slate()) }
   }
 
   claim result.all_distinct(slate => slate)
@@ -71,11 +65,11 @@ pub fn Printed.has_note_at(self, slate: Slate, line: Int) -> Bool {
 pub fn Printed.groups_of(self, slate: Slate) -> read Map<Subject, List<Note>>? {
   from self
   claim if result is some(groups) {
-    every subject, group in groups { is_group(group, @notes, slate, subject) }
+    every subject, group in groups { is_take_group(group, @notes, slate, subject) }
   }
 
   claim every note in @notes {
-    if is_on(note, slate) { result is some(groups) and groups.has(subject_of(note)) }
+    if is_on_take(note, slate) { result is some(groups) and groups.has(subject_of(note)) }
   }
 
   @takes.get(slate)
@@ -84,7 +78,7 @@ pub fn Printed.groups_of(self, slate: Slate) -> read Map<Subject, List<Note>>? {
 // Returns the take's notes on the subject, at any lines.
 pub fn Printed.notes_on(self, slate: Slate, subject: Subject) -> [Note] {
   from self
-  claim is_group(result, @notes, slate, subject)
+  claim is_take_group(result, @notes, slate, subject)
 
   groups = @takes.get(slate) else return []
   groups.get(subject) else return []
@@ -127,14 +121,6 @@ pub fn any_covers(notes: [Note], line: Int) -> Bool { notes.any(note => note.cov
 
 // ## What a take shows, in the spec's terms
 
-pub spec fn is_on(note: Note, slate: Slate) -> Bool {
-  note.scene == slate.scene and note.take_number == slate.take_number
-}
-
-pub spec fn is_at(note: Note, slate: Slate, line: Int) -> Bool {
-  is_on(note, slate) and note.first_line <= line <= note.last_line
-}
-
 pub spec fn has_value(note: Note, it: Value) -> Bool {
   note.character == it.character and note.value == it.value
 }
@@ -176,12 +162,13 @@ pub spec fn are_the_values(
     and values.all_distinct(it => it)
 }
 
-pub spec fn is_group(group: [Note], notes: [Note], slate: Slate, subject: Subject) -> Bool {
+// The group is just the take's notes on the subject.
+pub spec fn is_take_group(group: [Note], notes: [Note], slate: Slate, subject: Subject) -> Bool {
   (every note in group {
-    notes.has(note) and is_on(note, slate) and is_about(note, subject)
+    notes.has(note) and is_on_take(note, slate) and is_about(note, subject)
   })
     and every note in notes {
-      if is_on(note, slate) and is_about(note, subject) { group.has(note) }
+      if is_on_take(note, slate) and is_about(note, subject) { group.has(note) }
     }
 }
 
@@ -190,12 +177,12 @@ spec fn is_arranged(takes: Map<Slate, Map<Subject, List<Note>>>, notes: [Note]) 
   (every slate, groups in takes {
     every subject, group in groups {
       every note in group {
-        notes.has(note) and is_on(note, slate) and is_about(note, subject)
+        notes.has(note) and is_on_take(note, slate) and is_about(note, subject)
       }
     }
   })
     and every note in notes {
-      takes.get(slate_of(note)) is some(groups)
+      takes.get(note.slate()) is some(groups)
         and groups.get(subject_of(note)) is some(group)
         and group.has(note)
     }

@@ -10,8 +10,8 @@ proof fn groups_stand_for_all(
   from: Point,
   to: Point,
 ) {
-  require is_group(earlier, notes, from.slate(), subject),
-    is_group(later, notes, to.slate(), subject)
+  require is_take_group(earlier, notes, from.slate(), subject),
+    is_take_group(later, notes, to.slate(), subject)
   claim every line: Line {
     any_covers(earlier, line) == is_logged(notes, subject, from.slate(), line)
   }
@@ -36,8 +36,8 @@ proof fn groups_give_the_outcome(
   from: Point,
   to: Point,
 ) {
-  require is_group(earlier, notes, from.slate(), subject),
-    is_group(later, notes, to.slate(), subject)
+  require is_take_group(earlier, notes, from.slate(), subject),
+    is_take_group(later, notes, to.slate(), subject)
   claim outcome_of(earlier, from.line, later, to.line) == outcome_by_rule(notes, subject, from, to)
 
   groups_stand_for_all(earlier, later, notes, subject, from, to)

@@ -46,7 +46,7 @@ pub proof fn carries_over(
 
 // What's true of a subject's group is true of all the notes.
 pub proof fn group_stands_for_all(found: Finding, group: [Note], notes: [Note]) {
-  require is_group(group, notes, found.subject), is_real_disagreement(found, group)
+  require is_setup_group(group, notes, found.subject), is_real_disagreement(found, group)
   claim is_real_disagreement(found, notes)
 
   prove every line in found.first_line..=found.last_line { is_exact(found, notes, line) } by {
@@ -55,7 +55,7 @@ pub proof fn group_stands_for_all(found: Finding, group: [Note], notes: [Note]) 
 }
 
 pub proof fn group_has_each_disagreement(group: [Note], notes: [Note], subject: SetupSubject) {
-  require is_group(group, notes, subject)
+  require is_setup_group(group, notes, subject)
   claim every line: Line {
     if disagree(notes, subject, line) { disagree(group, subject, line) }
   }
