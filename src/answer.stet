@@ -45,7 +45,7 @@ fn Topic.picks(self, found: Finding) -> Bool {
   subject = found.subject.what.value
   allows(@kind, subject.kind)
     and allows(@item, subject.item)
-    and found.values.any(value => allows(@character, value.character))
+    and found.values.any(it => allows(@character, it.what.value.character))
 }
 
 // Returns a finding for each subject that has a note on the topic at this line.
@@ -66,6 +66,8 @@ pub fn at_line(notes: [Note], topic: Topic, line: Line) -> List<Finding> {
   groups = finding.by_subject(notes)
   all = groups.map((subject, group) => finding.find(subject, group, line))
 
+  prove every i, found in all { found.subject == groups.key_at(i) }
+  prove all.all_distinct(found => found.subject)
   prove every found in all { is_exact(found, notes, line) } by {
     finding.carries_over(found, groups[found.subject], line, notes, line)
   }

@@ -3,9 +3,9 @@ part proofs/cut
 
 import json { Json }
 import ./note { Line, Note, is_at }
-import ./printed { Printed, Value, any_covers, are_the_values, is_take_group, is_logged, shows }
+import ./printed { Printed, any_covers, are_the_values, is_take_group, is_logged }
 import ./scene { Label }
-import ./subject { Subject, is_about, subject_of, subject_order }
+import ./subject { Subject, Value, is_about, shows, subject_of, subject_order, value_of }
 import ./takes { Slate, TakeNumber }
 
 pub data Shot { scene: Label, take_number: TakeNumber, first_line: Line, last_line: Line }
@@ -383,8 +383,8 @@ pub spec fn are_alike(
 ) -> Bool {
   every note in notes {
     if is_about(note, subject) and (is_at(note, one, one_line) or is_at(note, other, other_line)) {
-      shows(notes, subject, one, one_line, note.character, note.value)
-        and shows(notes, subject, other, other_line, note.character, note.value)
+      shows(notes, subject, one, one_line, value_of(note))
+        and shows(notes, subject, other, other_line, value_of(note))
     }
   }
 }
@@ -526,7 +526,7 @@ pub proof fn clean_hides_nothing(cut: Cut, notes: [Note], note: Note) {
   claim every side in [cut.from, cut.to] {
     is_logged(notes, subject_of(note), side.slate(), side.line)
       and if cut.to.line != cut.from.line + 1 {
-        shows(notes, subject_of(note), side.slate(), side.line, note.character, note.value)
+        shows(notes, subject_of(note), side.slate(), side.line, value_of(note))
       }
   }
 }

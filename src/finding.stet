@@ -3,16 +3,16 @@ part proofs/finding
 
 import format { Flat }
 import json { Json }
-import ./name { Name }
 import ./note { Line, Note, max_line }
 import ./scene { Label }
-import ./subject { Subject, is_about, subject_of, subject_order }
-import ./takes { TakeNumber }
+import ./subject { Subject, Value, has_value, is_about, shows, subject_of, subject_order, value_of }
+import ./takes { Slate, TakeNumber }
 
 // A subject in one setup, such as the glass in 12A. Questions compare takes only within one label.
 pub data SetupSubject is Json { scene: Label, what: Flat<Subject> }
 
-pub data Value is Json { character: Name, value: Name, takes: List<TakeNumber> }
+// A value, with the takes that show it.
+pub data Showing is Json { what: Flat<Value>, takes: List<TakeNumber> }
 
 // Every value that a subject has, on each of these lines.
 pub data Finding is Json {
@@ -20,7 +20,7 @@ pub data Finding is Json {
   first_line: Line,
   last_line: Line,
   takes_disagree: Bool,
-  values: List<Value>,
+  values: List<Showing>,
 }
 
 // Groups the notes of circled takes. They're sorted first, which orders subjects, values and takes.
@@ -55,7 +55,7 @@ pub fn find(subject: SetupSubject, group: [Note], line: Line) -> Finding {
   claim result.subject == subject and result.first_line == line and result.last_line == line
   claim is_exact(result, group, line)
 
-  var values = List<Value>()
+  var values = List<Showing>()
   for at, note in group {
     // Nothing has been made up, repeated or split in two.
     invariant are_shown(values, group, subject, line) and are_distinct(values)
@@ -77,20 +77,24 @@ pub fn find(subject: SetupSubject, group: [Note], line: Line) -> Finding {
 }
 
 // Sorted notes with one value are next to each other, so this looks from the end.
-fn add(edit values: List<Value>, note: Note) {
+fn add(edit values: List<Showing>, note: Note) {
   claim is_listed(note, values)
   claim every other: Note {
     if is_listed(other, old values) { is_listed(other, values) }
   }
 
-  match values.find_last_where(it => it.character == note.character and it.value == note.value) {
+  match values.find_last_where(it => it.is_of(note)) {
     some(at) => values[at].takes.push_unique(note.take_number)
-    none =>
-      values.push(Value { character: note.character, value: note.value, takes: [note.take_number] })
+    none => values.push(Showing { what: Flat(value_of(note)), takes: [note.take_number] })
   }
 }
 
-fn lacks_a_take(values: [Value]) -> Bool {
+fn Showing.is_of(self, note: Note) -> Bool {
+  shown = @what.value
+  shown.character == note.character and shown.value == note.value
+}
+
+fn lacks_a_take(values: [Showing]) -> Bool {
   claim result == differ(values)
 
   first = values.first() else return false
@@ -200,37 +204,20 @@ pub spec fn counts(note: Note, subject: SetupSubject, line: Int) -> Bool {
   note.is_circled and belongs_to(note, subject) and note.first_line <= line <= note.last_line
 }
 
-// Whether the take is circled, and has this value for the subject at the line.
-pub spec fn shows(
-  notes: [Note],
-  subject: SetupSubject,
-  line: Int,
-  number: Int,
-  character: Name,
-  value: Name,
-) -> Bool {
-  any note in notes {
-    counts(note, subject, line)
-      and note.take_number == number
-      and note.character == character
-      and note.value == value
-  }
-}
-
 // One take has a value that another lacks, though both have a note on the subject at the line.
 pub spec fn disagree(notes: [Note], subject: SetupSubject, line: Int) -> Bool {
   any one in notes {
     any other in notes {
       counts(one, subject, line)
         and counts(other, subject, line)
-        and not shows(notes, subject, line, other.take_number, one.character, one.value)
+        and not shows(notes, subject.what.value, other.slate(), line, value_of(one))
     }
   }
 }
 
-pub spec fn is_listed(note: Note, values: [Value]) -> Bool {
+pub spec fn is_listed(note: Note, values: [Showing]) -> Bool {
   any it in values {
-    it.character == note.character and it.value == note.value and it.takes.has(note.take_number)
+    has_value(note, it.what.value) and it.takes.has(note.take_number)
   }
 }
 
@@ -244,24 +231,25 @@ pub spec fn is_setup_group(group: [Note], notes: [Note], subject: SetupSubject) 
     }
 }
 
-pub spec fn are_shown(values: [Value], notes: [Note], subject: SetupSubject, line: Int) -> Bool {
+pub spec fn are_shown(values: [Showing], notes: [Note], subject: SetupSubject, line: Int) -> Bool {
   every it in values {
-    not it.takes.is_empty()
-      and every number in it.takes { shows(notes, subject, line, number, it.character, it.value) }
+    not it.takes.is_empty() and every number in it.takes {
+      slate = Slate { scene: subject.scene, take_number: number }
+      shows(notes, subject.what.value, slate, line, it.what.value)
+    }
   }
 }
 
-pub spec fn are_listed(notes: [Note], values: [Value], subject: SetupSubject, line: Int) -> Bool {
+pub spec fn are_listed(notes: [Note], values: [Showing], subject: SetupSubject, line: Int) -> Bool {
   every note in notes {
     if counts(note, subject, line) { is_listed(note, values) }
   }
 }
 
-pub spec fn are_distinct(values: [Value]) -> Bool {
+pub spec fn are_distinct(values: [Showing]) -> Bool {
   every i in 0..values.size {
-    values[i].takes.all_distinct(number => number) and every j in 0..i {
-      values[i].character != values[j].character or values[i].value != values[j].value
-    }
+    values[i].takes.all_distinct(number => number)
+      and every j in 0..i { values[i].what != values[j].what }
   }
 }
 

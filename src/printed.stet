@@ -1,13 +1,8 @@
 // The notes of the circled takes, arranged to look up what one take shows at one line.
-import json { Json }
-import ./name { Name }
 import ./note { Note, is_at, is_on_take }
 import ./scene
-import ./subject { Subject, is_about, subject_of }
+import ./subject { Subject, Value, has_value, is_about, shows, subject_of, value_of }
 import ./takes { Slate }
-
-pub data Value is Json { character: Name, value: Name }
-Value is Ordered
 
 pub type Printed {
   takes: Map<Slate, Map<Subject, List<Note>>>,
@@ -113,36 +108,15 @@ fn values_of(notes: [Note]) -> List<Value> {
 
   claim result.all_distinct(it => it)
 
-  values = notes.map(note => Value { character: note.character, value: note.value })
-  Set.of(values).keys().sorted()
+  Set.of(notes.map(note => value_of(note))).keys().sorted()
 }
 
 pub fn any_covers(notes: [Note], line: Int) -> Bool { notes.any(note => note.covers(line)) }
 
 // ## What a take shows, in the spec's terms
 
-pub spec fn has_value(note: Note, it: Value) -> Bool {
-  note.character == it.character and note.value == it.value
-}
-
 pub spec fn is_logged(notes: [Note], subject: Subject, slate: Slate, line: Int) -> Bool {
   any note in notes { is_about(note, subject) and is_at(note, slate, line) }
-}
-
-pub spec fn shows(
-  notes: [Note],
-  subject: Subject,
-  slate: Slate,
-  line: Int,
-  character: Name,
-  value: Name,
-) -> Bool {
-  any note in notes {
-    is_about(note, subject)
-      and is_at(note, slate, line)
-      and note.character == character
-      and note.value == value
-  }
 }
 
 // No value is made up, left out or repeated.
@@ -153,7 +127,7 @@ pub spec fn are_the_values(
   slate: Slate,
   line: Int,
 ) -> Bool {
-  (every it in values { shows(notes, subject, slate, line, it.character, it.value) })
+  (every it in values { shows(notes, subject, slate, line, it) })
     and (every note in notes {
       if is_about(note, subject) and is_at(note, slate, line) {
         any it in values { has_value(note, it) }
@@ -162,10 +136,10 @@ pub spec fn are_the_values(
     and values.all_distinct(it => it)
 }
 
-// The group is just the take's notes on the subject.
+// The group is just the take's notes on the subject, and the take is circled.
 pub spec fn is_take_group(group: [Note], notes: [Note], slate: Slate, subject: Subject) -> Bool {
   (every note in group {
-    notes.has(note) and is_on_take(note, slate) and is_about(note, subject)
+    note.is_circled and notes.has(note) and is_on_take(note, slate) and is_about(note, subject)
   })
     and every note in notes {
       if is_on_take(note, slate) and is_about(note, subject) { group.has(note) }

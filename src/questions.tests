@@ -7,9 +7,13 @@ with scenarios
 // Puts a finding in a line, as in "12A glass 42-42 DISAGREE: anna left [1, 4], anna right [2]".
 fn in_brief(found: Finding) -> Text {
   about = "{found.subject.scene} {found.subject.what.value.item?.key else "eyeline"}"
-  values = found.values.map(it => "{it.character} {it.value} {it.takes}").join(", ")
+  values = found.values.map(it => {
+    shown = it.what.value
+    "{shown.character} {shown.value} {it.takes}"
+  })
+
   verdict = if found.takes_disagree { " DISAGREE" } else { "" }
-  "{about} {found.first_line}-{found.last_line}{verdict}: {values}"
+  "{about} {found.first_line}-{found.last_line}{verdict}: {values.join(", ")}"
 }
 
 fn findings(client: TestClient, path: Str, question: Str, list: Str) -> List<Text> {

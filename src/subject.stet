@@ -1,7 +1,8 @@
-// What takes are compared on, both in a question and across a cut.
+// What takes are compared on, and the values that they show. Questions and cut lists share these.
 import json { Json }
 import ./name { Name }
-import ./note { Kind, Note }
+import ./note { Kind, Note, is_at }
+import ./takes { Slate }
 
 // What has to match from take to take: a prop, one character's garment or one character's eyeline.
 // A prop has no `character`, since who holds it is one of the things that takes can disagree on.
@@ -20,6 +21,16 @@ pub fn subject_order(kind: Kind, item: read Name?, character: read Name?) -> (In
   (Int(kind), item?.key else "", character?.key else "")
 }
 
+// What a take shows for a subject, such as Anna's left hand for the glass.
+pub data Value is Json { character: Name, value: Name }
+Value is Ordered
+
+pub fn value_of(note: Note) -> Value {
+  claim has_value(note, result)
+
+  Value { character: note.character, value: note.value }
+}
+
 // ## In the spec's terms
 
 pub spec fn is_about(note: Note, subject: Subject) -> Bool {
@@ -30,4 +41,18 @@ pub spec fn is_about(note: Note, subject: Subject) -> Bool {
     } else {
       subject.character == note.character
     }
+}
+
+pub spec fn has_value(note: Note, it: Value) -> Bool {
+  note.character == it.character and note.value == it.value
+}
+
+// Whether the take is circled, and has this value for the subject at the line.
+pub spec fn shows(notes: [Note], subject: Subject, slate: Slate, line: Int, value: Value) -> Bool {
+  any note in notes {
+    note.is_circled
+      and is_about(note, subject)
+      and is_at(note, slate, line)
+      and has_value(note, value)
+  }
 }

@@ -1,7 +1,7 @@
 // Lemmas for the claims in finding.stet.
 part of finding
 
-spec fn differ(values: [Value]) -> Bool {
+spec fn differ(values: [Showing]) -> Bool {
   any one in values {
     any other in values {
       any number in other.takes { not one.takes.has(number) }
@@ -10,7 +10,7 @@ spec fn differ(values: [Value]) -> Bool {
 }
 
 // Takes disagree exactly when their values don't all have the same takes.
-proof fn verdict(values: [Value], notes: [Note], subject: SetupSubject, line: Int) {
+proof fn verdict(values: [Showing], notes: [Note], subject: SetupSubject, line: Int) {
   require are_shown(values, notes, subject, line), are_listed(notes, values, subject, line)
   require are_distinct(values)
   claim differ(values) == disagree(notes, subject, line)
