@@ -84,8 +84,10 @@ fn check_cut(log: Printed, previous: Shot?, earlier: Shot, later: Shot, next: Sh
     return Cut { from, to, verdict, subjects, instead: [], instead_earlier: [] }
   }
 
-  instead = replacements(log, from, later, next, subjects)
-  instead_earlier = earlier_replacements(log, previous, earlier, to, subjects)
+  later_slot = Slot { direction: :forward, kept: earlier, shot: later, beyond: next }
+  earlier_slot = Slot { direction: :backward, kept: later, shot: earlier, beyond: previous }
+  instead = offers_for(log, later_slot, subjects)
+  instead_earlier = offers_for(log, earlier_slot, subjects)
   Cut { from, to, verdict, subjects, instead, instead_earlier }
 }
 
@@ -162,94 +164,68 @@ fn has_value_of(note: Note, notes: [Note], line: Line) -> Bool {
   notes.any(it => it.covers(line) and it.character == note.character and it.value == note.value)
 }
 
-// Returns each take that could replace the shot on its lines, and mend the cut into it, which has
-// `subjects`.
-fn replacements(
-  log: Printed,
-  from: Point,
-  shot: Shot,
-  next: Shot?,
-  subjects: [Comparison],
-) -> List<Slate> {
-  proved require from.scene.number == shot.scene.number
-  proved require are_the_subjects(subjects, log.notes, from, shot.start())
-  claim are_all_that_mend(result, log.notes, from, shot, next)
+// Both lists of offers follow one rule. `instead` reads the cut list forward, from the earlier shot
+// to the later one, and `instead_earlier` reads it backward.
+type Direction = forward | backward
 
-  candidates = log.takes_of(shot.scene.number)
+// A shot to be replaced, between its neighbors. In reading order, the cut that jumps is from `kept`
+// to `shot`, and `beyond` comes after them.
+data Slot { direction: Direction, kept: Shot, shot: Shot, beyond: Shot? }
+
+// Returns each take that could fill the slot, and mend its cut, which has `subjects`.
+fn offers_for(log: Printed, slot: Slot, subjects: [Comparison]) -> List<Slate> {
+  proved require is_slot_of(slot, subjects, log.notes)
+  claim every slate in result { would_fill(log.notes, slate, slot) }
+  claim every slate: Slate {
+    if would_fill(log.notes, slate, slot) { result.has(slate) }
+  }
+
+  claim result.all_distinct(slate => slate)
+
+  candidates = log.takes_of(slot.shot.scene.number)
   prove every slate: Slate {
-    if would_mend(log.notes, slate, from, shot, next) { candidates.has(slate) }
+    if would_fill(log.notes, slate, slot) { candidates.has(slate) }
   }
 
-  var found = List<Slate>()
-  for at, slate in candidates {
-    invariant found.all_distinct(it => it) and every it in found { candidates[..at].has(it) }
-    invariant every it in candidates[..at] {
-      if would_mend(log.notes, it, from, shot, next) { found.has(it) }
-    }
+  candidates.into_filtered(slate => mends(log, slate, slot, subjects))
+}
 
-    if mends(log, slate, from, shot, next, subjects) { found.push(slate) }
+fn mends(log: Printed, slate: Slate, slot: Slot, subjects: [Comparison]) -> Bool {
+  proved require slate.scene.number == slot.shot.scene.number
+  proved require is_slot_of(slot, subjects, log.notes)
+  claim result == would_fill(log.notes, slate, slot)
+
+  direction = slot.direction
+  stand_in = Shot { ..slot.shot, scene: slate.scene, take_number: slate.take_number }
+  (near, far) = (direction.entry(stand_in), direction.exit(stand_in))
+  log.has_note_at(slate, far.line)
+    and logs_what_jumped(log, near, subjects)
+    and not direction.jumps(log, direction.exit(slot.kept), near)
+    // The take mustn't mend this cut by moving the jump to the shot's other one.
+    and not (slot.beyond is some(beyond) and direction.jumps(log, far, direction.entry(beyond)))
+}
+
+// Where a reader of the list comes into the shot, and where they leave it.
+fn Direction.entry(self, shot: Shot) -> Point {
+  match self {
+    :forward => shot.start()
+    :backward => shot.end()
   }
-
-  found
 }
 
-fn mends(
-  log: Printed,
-  slate: Slate,
-  from: Point,
-  shot: Shot,
-  next: Shot?,
-  subjects: [Comparison],
-) -> Bool {
-  proved require slate.scene.number == shot.scene.number
-  proved require are_the_subjects(subjects, log.notes, from, shot.start())
-  claim result == would_mend(log.notes, slate, from, shot, next)
-
-  (start, end) = (point(slate, shot.first_line), point(slate, shot.last_line))
-  log.has_note_at(slate, end.line)
-    and logs_what_jumped(log, start, subjects)
-    and not is_jump(log, from, start)
-    and not (next is some(later) and is_jump(log, end, later.start()))
-}
-
-// Returns each take that could replace the shot on its lines, and mend the cut out of it, which has
-// `subjects`.
-fn earlier_replacements(
-  log: Printed,
-  previous: Shot?,
-  shot: Shot,
-  to: Point,
-  subjects: [Comparison],
-) -> List<Slate> {
-  proved require to.scene.number == shot.scene.number
-  proved require are_the_subjects(subjects, log.notes, shot.end(), to)
-  claim are_all_that_mend_earlier(result, log.notes, previous, shot, to)
-
-  candidates = log.takes_of(shot.scene.number)
-  prove every slate: Slate {
-    if would_mend_earlier(log.notes, slate, previous, shot, to) { candidates.has(slate) }
+fn Direction.exit(self, shot: Shot) -> Point {
+  match self {
+    :forward => shot.end()
+    :backward => shot.start()
   }
-
-  candidates.filter(slate => mends_earlier(log, slate, previous, shot, to, subjects))
 }
 
-fn mends_earlier(
-  log: Printed,
-  slate: Slate,
-  previous: Shot?,
-  shot: Shot,
-  to: Point,
-  subjects: [Comparison],
-) -> Bool {
-  proved require slate.scene.number == shot.scene.number
-  proved require are_the_subjects(subjects, log.notes, shot.end(), to)
-  claim result == would_mend_earlier(log.notes, slate, previous, shot, to)
-
-  (start, end) = (point(slate, shot.first_line), point(slate, shot.last_line))
-  log.has_note_at(slate, start.line)
-    and logs_what_jumped(log, end, subjects)
-    and not is_jump(log, end, to)
-    and not (previous is some(before) and is_jump(log, before.end(), start))  // NOTES.md, rule 12
+// Whether the cut between two points jumps. They're given in reading order.
+fn Direction.jumps(self, log: Printed, first: Point, second: Point) -> Bool {
+  match self {
+    :forward => is_jump(log, first, second)
+    :backward => is_jump(log, second, first)
+  }
 }
 
 // The cut's other side has a note on each subject that jumped, so only this one can be unlogged.
@@ -393,6 +369,9 @@ pub spec fn has_jump(notes: [Note], from: Point, to: Point) -> Bool {
   from.scene.number == to.scene.number
     and any subject: Subject { outcome_by_rule(notes, subject, from, to) is :jumps }
 }
+
+// The code finds both lists of offers in one way. Their rules are written out apart, as README.md
+// gives them, so that the claims also check which way the code reads the list.
 
 pub spec fn has_the_offers(cut: Cut, notes: [Note], shot: Shot, next: Shot?) -> Bool {
   if cut.verdict is not :jumps { return cut.instead.is_empty() }

@@ -1,6 +1,22 @@
 // Lemmas for the claims in cut.stet.
 part of cut
 
+// The slot is at a cut within one scene, and these are that cut's subjects.
+spec fn is_slot_of(slot: Slot, subjects: [Comparison], notes: [Note]) -> Bool {
+  slot.kept.scene.number == slot.shot.scene.number and match slot.direction {
+    :forward => are_the_subjects(subjects, notes, slot.kept.end(), slot.shot.start())
+    :backward => are_the_subjects(subjects, notes, slot.shot.end(), slot.kept.start())
+  }
+}
+
+// The take meets the rule for the slot's list of offers.
+spec fn would_fill(notes: [Note], slate: Slate, slot: Slot) -> Bool {
+  match slot.direction {
+    :forward => would_mend(notes, slate, slot.kept.end(), slot.shot, slot.beyond)
+    :backward => would_mend_earlier(notes, slate, slot.beyond, slot.shot, slot.kept.start())
+  }
+}
+
 // What's true of two takes' notes on a subject is true of all the notes, at both of a cut's lines.
 proof fn groups_stand_for_all(
   earlier: [Note],
