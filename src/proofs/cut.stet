@@ -1,4 +1,4 @@
-// Lemmas for the claims in cut.stet.
+// Lemmas for the claims in cut.stet and its parts.
 part of cut
 
 // The slot is at a cut within one scene, and these are that cut's subjects.
