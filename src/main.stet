@@ -16,6 +16,7 @@ import ./database
 import ./logging
 import ./queries
 import ./questions
+import ./search
 import ./takes
 
 fn add_routes(edit router: http.Router<Text>) {
@@ -30,6 +31,7 @@ fn add_routes(edit router: http.Router<Text>) {
   takes.add_routes(edit router)
   logging.add_routes(edit router)
   questions.add_routes(edit router)
+  search.add_routes(edit router)
   queries.add_routes(edit router)
   router.health("/healthz", () => true)
 }

@@ -13,7 +13,6 @@ import ./note { Kind, Line, Note }
 import ./printed { Printed }
 import ./queries { Recorded }
 import ./scene { Label }
-import ./search
 import ./takes { Slate }
 
 pub fn add_routes(edit router: http.Router<Text>) {
@@ -30,8 +29,6 @@ pub fn add_routes(edit router: http.Router<Text>) {
       long.write("POST /questions/cuts", ask_about_cuts)
     })
   })
-
-  router.write("POST /search", search_notes)
 }
 
 // Reads the circled notes in one statement, so an answer never mixes two moments. It only narrows
@@ -158,19 +155,4 @@ fn check_shots(shots: [Shot], circles: Map<Slate, Bool>) {
       else fail error.bad_request("shot {position} is from a take that doesn't exist")
     error.check(is_circled, "shot {position} isn't circled")
   }
-}
-
-type PageSize = Int where 1 <= it <= 500
-
-data Search is Json {
-  filter: Text = "",
-  sort: Text = "",
-  after: Text? = none,
-  limit: PageSize = 100,
-}
-
-fn search_notes(member: SignedIn<Text>, asked: Search) -> Recorded<db.Page<Note>> {
-  wanted = db.PageRequest { after: asked.after, limit: asked.limit }
-  page = search.find(access.circled_notes(member), asked.filter, asked.sort, wanted)
-  queries.record(member, :search, asked, page)
 }

@@ -145,6 +145,9 @@ test "a search that makes no sense is refused" {
       `scene < "soon"`,
       `not (true and scene in ("1", "x"))`,
       `scene contains "2"`,
+      `"2" like scene`,
+      "scene = item",
+      "item = scene",
       `takes.any(scene = "x")`,
       "(".repeat(20_000) + "true" + ")".repeat(20_000),
       "not ".repeat(15_000) + "true",
