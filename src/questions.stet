@@ -1,19 +1,19 @@
 // The questions that any of the crew may ask. Each is a POST, since it saves who asked it.
-import error
 import json { Json }
 import server/db { Tx }
 import server/http { Request, SignedIn }
 import server/verbs { Verbs }
 import ./access
 import ./answer { Support, Topic }
-import ./cut { Cut, Shot }
+import ./cut { Cut }
 import ./finding { Finding }
 import ./name { Name }
 import ./note { Kind, Line, Note }
 import ./printed { Printed }
 import ./queries { Recorded }
 import ./scene { Label }
-import ./takes { Slate }
+import ./shots { Shots }
+import ./takes
 
 pub fn add_routes(edit router: http.Router<Text>) {
   // A question about a whole film holds all of its notes, which needs more than the usual 250 ms
@@ -114,8 +114,6 @@ fn ask_which_takes(
   queries.record(member, :takes, asked, found)
 }
 
-type Shots = List<Shot> where 2 <= it.size <= 500, "must have 2 to 500 shots"
-
 data CutsQuestion is Json { shots: Shots }
 data CutsAnswer is Json { cuts: List<Cut> }
 
@@ -129,7 +127,7 @@ fn ask_about_cuts(
 
   // In one snapshot, a take can't lose its circle between the check and the reading of its notes.
   notes = db.snapshot(tx => {
-    check_shots(asked.shots, takes.circles(edit tx, member, scenes))
+    shots.check(asked.shots, takes.circles(edit tx, member, scenes))
     read_setups(edit tx, member, scenes)
   })
 
@@ -138,21 +136,9 @@ fn ask_about_cuts(
   queries.record(member, :cuts, asked, CutsAnswer { cuts })
 }
 
-// Reads the circled notes of every setup of these scenes. A sort key begins with the scene's
-// number.
+// Reads the circled notes of every setup of these scenes.
 fn read_setups(edit tx: Tx, member: SignedIn<Text>, scenes: [Label]) -> List<Note> {
-  numbers: List<Int> = scenes.map(scene => scene.number)
-  rows = access.circled_notes(member).where("left(scene_key, 6)::bigint = any({numbers})")
+  numbers: List<Int> = scenes.map(label => label.number)
+  rows = access.circled_notes(member).where("{scene.number_in_key} = any({numbers})")
   tx.all<Note>("select * from {rows} found")
-}
-
-// Fails with 400 for the first shot that can't be used.
-fn check_shots(shots: [Shot], circles: Map<Slate, Bool>) {
-  for at, shot in shots {
-    position = at + 1
-    error.check(shot.first_line <= shot.last_line, "shot {position} has its lines backward")
-    is_circled = circles.get(shot.slate())
-      else fail error.bad_request("shot {position} is from a take that doesn't exist")
-    error.check(is_circled, "shot {position} isn't circled")
-  }
 }

@@ -1,4 +1,5 @@
 // Scene labels such as 12 and 12A, in the script's order.
+import sql
 
 pub type Number = Int where 0 <= it <= 999_999
 pub type Suffix = Text where it.size <= 8 and it.bytes.all(letter => letter is 'A'..='Z')
@@ -11,8 +12,11 @@ Label is Shown {
   fn text(self) -> Text { "{@number}{@suffix}" }
 }
 
+// What a caller is told about anything that isn't a label.
+pub const label_rule: Literal = "must be a scene label, such as 12 or 12A"
+
 pub Label is FromText {
-  misfit = "must be a scene label, such as 12 or 12A"
+  misfit = label_rule
   fn read(text: Str) -> Label? { parse(text) }
 }
 
@@ -26,6 +30,9 @@ pub fn parse(text: Str) -> Label? {
 
 // What the database sorts and compares in the label's place, byte by byte.
 pub fn Label.sort_key(self) -> Text { "{@number.zero_pad(6)}{@suffix}" }
+
+// Reads the scene's number back from a row's `scene_key`, which is its sort key.
+pub const number_in_key: Sql = "left(scene_key, 6)::bigint"
 
 pub proof fn sorts_by_number_then_suffix(a: Label, b: Label) {
   claim if a.number != b.number { (a < b) == (a.number < b.number) }

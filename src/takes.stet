@@ -16,18 +16,22 @@ pub fn add_routes(edit router: http.Router<Text>) {
   router.change("PUT /scenes/:scene/takes/:number", put_take)
 }
 
-pub type TakeNumber = Int where 1 <= it <= 999_999
+const first_take = 1
+const last_take = 999_999
+pub type TakeNumber = Int where first_take <= it <= last_take
 
 // The library gives 404 for a part of a path that doesn't fit its type, and only says which part.
 // For a label or a take number, this makes that a 400 that says what would fit.
 pub fn explain_bad_path(take failure: error.Error) -> error.Error {
   if failure.status != 404 { return failure }
-  match error.field_of(failure) {
-    "scene" =>
-      error.with_field(error.bad_request("must be a scene label, such as 12 or 12A"), "scene")
-    "number" => error.with_field(error.bad_request("must be 1 to 999999"), "number")
-    else => failure
+  field = error.field_of(failure)
+  rule: error.Sentence = match field {
+    "scene" => "{scene.label_rule}"
+    "number" => "must be {first_take} to {last_take}"
+    else => return failure
   }
+
+  error.with_field(error.bad_request(rule), field)
 }
 
 // What names a take, as in "12A, take 2".
