@@ -26,7 +26,7 @@ pub fn parse(text: Str) -> Name? {
 
 // Returns the text in lower case, with one space between words, plain punctuation and nothing
 // invisible. Notes are saved in this spelling, so a change to it needs a migration that replaces
-// the database's `respelled`, respells the saved notes and blocks rollback.
+// the database's `respelled`, respells the saved notes and blocks rollback (respelling.stet).
 pub fn fold(text: Str) -> Text {
   var visible = ""
   for char in text.chars {
