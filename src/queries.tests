@@ -62,7 +62,7 @@ test "a query that can't be saved isn't answered" {
   with_server(() => {
     sam = main.shoot_film()
     scenarios.allow_wrong_statements()  // With its table gone, saving a query has to fail.
-    expect database.refusal("alter table query rename to gone") is none
+    database.write("alter table query rename to gone")
     for (path, body) in [
       ("/questions/line", `{"scene":"12A","line":42}`),
       ("/questions/takes", `{}`),

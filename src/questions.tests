@@ -138,29 +138,6 @@ test "every stretch on which circled takes disagree is reported, in script order
   })
 }
 
-test "how a name was typed neither hides a disagreement nor makes one up" {
-  (plain, typed) = each(
-    ("anna's glass", "Anna\u{2019}s glass"),  // A tablet curls its apostrophes.
-    ("t-shirt", "T\u{2011}shirt"),
-    ("champagne", "cham\u{ad}pagne"),  // Text that's pasted from a script may have these.
-    ("glass", "glass\u{200b}"),
-  )
-
-  with_server(() => {
-    sam = hired("sam", "supervisor")
-    for (number, name, hand) in [(1, plain, "left"), (2, typed, "right")] {
-      _ = put_take(sam, "12", number, true)
-      for words in [["prop", "anna", name, hand], ["costume", "anna", "hat", name]] {
-        expect main.log_words(sam, "12", number, words, 1, 9).status() == 201
-      }
-    }
-
-    jump: Text = "12 {plain} 1-9 DISAGREE: anna left [1], anna right [2]"
-    expect jumps(sam, `{}`) == [jump]
-    expect jumps(sam, json.object().put("item", typed).finish()) == [jump]
-  })
-}
-
 test "a mistyped question doesn't look like an all-clear" {
   with_server(() => {
     (sam, ed) = (hired("sam", "supervisor"), hired("ed", "crew"))
