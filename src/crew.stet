@@ -24,9 +24,9 @@ pub fn add_routes(edit router: http.Router<Text>) {
   })
 }
 
-// Each admin who is added here outranks those who are added by a route, and so can demote or
-// disable them.
-pub fn add_first_admin() {
+// Adds the admin that ADMIN_NAME names, if they're new. Each such admin outranks those who are
+// added by a route, and so can demote or disable them. Nobody outranks one, so they're permanent.
+pub fn add_permanent_admin() {
   members.add_admin_from_env("ADMIN_NAME", "ADMIN_PASSWORD", accounts, Role.admin.rank + 1)
 }
 

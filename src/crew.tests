@@ -38,11 +38,10 @@ test "a member who is disabled is signed out, and stays out until they're enable
 
     expect admin.patch("/crew/{id}", `{"is_disabled":false,"role":"supervisor"}`).status() == 204
     expect try_login("ed", "ed's password").text_at("role") == "supervisor"
-    expect admin.patch("/crew/nobody", `{"role":"crew"}`).status() == 404
   })
 }
 
-test "only the first admin can change another admin" {
+test "only an admin from ADMIN_NAME can change another admin" {
   with_server(() => {
     (ann, bo_id) = (hired("ann", "admin"), hire("bo", "admin"))
     expect ann.patch("/crew/{bo_id}", `{"role":"crew"}`).status() == 403
@@ -95,18 +94,16 @@ test "such an admin can't disable or demote themselves either" {
   })
 }
 
-test "an empty change to a member who doesn't exist gets 404" {
-  with_server(() => {
-    (id, admin) = (hire("sam", "supervisor"), signed_in("admin"))
-    expect admin.patch("/crew/9999", `{}`).status() == 404
-    expect admin.patch("/crew/{id}", `{}`).status() == 204
-  })
-}
-
 test "whatever an admin would change about a member, it's 404 just when there's no such member" {
   with_server(() => {
     (id, admin) = (hire("sam", "supervisor"), signed_in("admin"))
-    for (member, status) in [(id, 204), ("sam", 404), ("{id}0", 404)] {
+    for (member, status) in [
+      (id, 204),
+      ("sam", 404),
+      ("{id}0", 404),
+      ("9999", 404),
+      ("nobody", 404),
+    ] {
       for role in ["", `"role":null`, `"role":"crew"`] {
         for disabled in ["", `"is_disabled":null`, `"is_disabled":true`, `"is_disabled":false`] {
           body = "\{{[role, disabled].filter(field => not field.is_empty()).join(",")}}"

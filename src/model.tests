@@ -121,12 +121,12 @@ fn expect_reply(ed: TestClient, path: Str, asked: Question, fields: Str) {
 // Asks each kind of question, with the parts of `asked` that it takes.
 fn compare(ed: TestClient, circled: [Entry], asked: Question) {
   topic = Question { ..asked, line: none, value: none }
-  jumps = "\"disagreements\":{json.encode(disagreements(circled, topic))}"
+  reported = "\"disagreements\":{json.encode(disagreements(circled, topic))}"
   has_notes = circled.any(entry => topic.is_about(entry))
-  expect_reply(ed, "/questions/disagreements", topic, "{jumps},\"has_notes\":{has_notes}")
+  expect_reply(ed, "/questions/disagreements", topic, "{reported},\"has_notes\":{has_notes}")
 
   takes = "\"takes\":{json.encode(supports(circled, asked))}"
-  expect_reply(ed, "/questions/takes", Question { ..asked, line: none }, "{takes},{jumps}")
+  expect_reply(ed, "/questions/takes", Question { ..asked, line: none }, "{takes},{reported}")
 
   if asked.scene is not none and asked.line is some(line) {
     findings = all_subjects().filter_map(subject => finding(circled, topic, subject, line))
@@ -178,10 +178,10 @@ test "every way to narrow a question agrees with that list" {
     }
 
     // The film has to be busy enough to show something.
-    jumps = disagreements(log.circled(), Question {})
+    stretches = disagreements(log.circled(), Question {})
     for scene in film.scenes {
       for kind in ["prop", "costume", "eyeline"] {
-        expect jumps.any(found => found.subject.scene == scene and found.subject.kind == kind)
+        expect stretches.any(found => found.subject.scene == scene and found.subject.kind == kind)
       }
     }
 

@@ -72,7 +72,7 @@ data DisagreementsQuestion is Json {
 
 data DisagreementsAnswer is Json { disagreements: List<Finding>, has_notes: Bool }
 
-// Which cuts will jump?
+// Where do the circled takes disagree?
 fn ask_for_disagreements(
   member: SignedIn<Text>,
   request: Request,

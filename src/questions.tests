@@ -112,7 +112,7 @@ test "a question refuses another question's field, names it, and isn't saved" {
   })
 }
 
-fn jumps(client: TestClient, question: Str) -> List<Text> {
+fn disagreements(client: TestClient, question: Str) -> List<Text> {
   findings(client, "/questions/disagreements", question, "disagreements")
 }
 
@@ -130,11 +130,11 @@ test "every stretch on which circled takes disagree is reported, in script order
       "100 jacket 5-5 DISAGREE: ben buttoned [1], ben torn [2]",
     ]
 
-    expect jumps(sam, `{}`) == all
-    expect jumps(sam, `{"scene":"12A"}`) == all[1..3]
-    expect jumps(sam, `{"item":"jacket"}`) == all[2..]
-    expect jumps(sam, `{"kind":"costume","character":"ben"}`) == all[3..]
-    expect jumps(sam, `{"scene":"12"}`) == []
+    expect disagreements(sam, `{}`) == all
+    expect disagreements(sam, `{"scene":"12A"}`) == all[1..3]
+    expect disagreements(sam, `{"item":"jacket"}`) == all[2..]
+    expect disagreements(sam, `{"kind":"costume","character":"ben"}`) == all[3..]
+    expect disagreements(sam, `{"scene":"12"}`) == []
   })
 }
 
@@ -171,7 +171,7 @@ test "a stretch ends where its takes change, and not just where a note does" {
     sam = shoot_film()
     _ = log(sam, "12A", 2, "prop anna glass right", 45, 47)
     _ = log(sam, "12A", 2, "prop anna glass right", 49, 60)
-    expect jumps(sam, `{"item":"glass"}`) == [
+    expect disagreements(sam, `{"item":"glass"}`) == [
       "12A glass 42-45 DISAGREE: anna left [1, 4], anna right [2]",
       "12A glass 46-47 DISAGREE: anna left [4], anna right [2]",
       "12A glass 49-50 DISAGREE: anna left [4], anna right [2]",

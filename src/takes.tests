@@ -14,9 +14,6 @@ test "a supervisor circles a take, and other crew can only look" {
     expect ed.get("/takes").json_at("items")
       == `[{"id":1,"scene":"12A","take":3,"is_circled":true}]`
     expect scenarios.anonymous().get("/takes").status() == 401
-
-    expect main.put_take(sam, "A12", 1, true).status() == 400
-    expect main.put_take(sam, "12", 0, true).status() == 400
     expect sam.put("/scenes/12/takes/1", `{}`).status() == 400
   })
 }
@@ -58,30 +55,14 @@ fn call_all(client: TestClient, scene: Str, number: Str) -> List<Reply> {
   ]
 }
 
-test "a path with a bad label or take number is told what a good one looks like" {
-  with_server(() => {
-    sam = hired("sam", "supervisor")
-    for (scene, number, rule) in [
-      ("A12", "1", label_rule),
-      ("1000000", "1", label_rule),
-      ("12", "0", number_rule),
-    ] {
-      for reply in call_all(sam, scene, number) {
-        expect reply.status() == 400 and reply.text_at("error").contains(rule)
-      }
-    }
-
-    expect sam.get("/scenes/12/takes/9/notes").status() == 404
-  })
-}
-
-test "whatever a path's label and number are, 404 only means that the take wasn't added" {
-  good_labels: [Str] = ["0", "012a", "12%41", "999999ZZZZZZZZ"]
+test "a path with a bad label or number is told the rule, and 404 only means a missing take" {
+  good_labels: [Str] = ["0", "12", "012a", "12%41", "999999ZZZZZZZZ"]
   bad_labels: [Str] = [
-    "A", "12A1", "-1", "1.5", "%2012", "12%C3%89", "1ABCDEFGHI", "9999999999999999999999",
+    "A", "A12", "1000000", "12A1", "-1", "1.5", "%2012", "12%C3%89", "1ABCDEFGHI",
+    "9999999999999999999999",
   ]
   good_numbers: [Str] = ["1", "02", "+3", "999999"]
-  bad_numbers: [Str] = ["-1", "1000000", "one", "1.0", "1A", "%201", "9999999999999999999999"]
+  bad_numbers: [Str] = ["0", "-1", "1000000", "one", "1.0", "1A", "%201", "9999999999999999999999"]
   with_server(() => {
     (sam, ed) = (hired("sam", "supervisor"), hired("ed", "crew"))
     for scene in good_labels + bad_labels {
@@ -100,7 +81,9 @@ test "whatever a path's label and number are, 404 only means that the take wasn'
       }
     }
 
-    // And the caller is judged before the path.
+    expect sam.get("/scenes/12/takes/9/notes").status() == 404
+
+    // The caller is judged before the path.
     expect call_all(ed, "A12", "0").all(reply => reply.status() == 403)
     expect call_all(scenarios.anonymous(), "A12", "0").all(reply => reply.status() == 401)
   })

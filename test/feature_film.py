@@ -74,18 +74,18 @@ def check_answers(client, scenes):
         {"character": "anna", "value": "left", "takes": list(range(2, TAKES))},
         {"character": "anna", "value": "right", "takes": [1]},
     ]
-    [found] = client.ask("/questions/line", scene=scenes[-1], line=5)["findings"]
-    assert found["takes_disagree"] and found["values"] == values
+    [finding] = client.ask("/questions/line", scene=scenes[-1], line=5)["findings"]
+    assert finding["takes_disagree"] and finding["values"] == values
 
-    jumps = client.ask("/questions/disagreements")["disagreements"]
-    places = [(jump["subject"]["scene"], jump["first_line"], jump["last_line"]) for jump in jumps]
+    found = client.ask("/questions/disagreements")["disagreements"]
+    places = [(it["subject"]["scene"], it["first_line"], it["last_line"]) for it in found]
     assert places == [(scene, 10 * n + 1, 10 * n + 5) for scene in scenes for n in range(NOTES)]
-    assert all(jump["values"] == values for jump in jumps)
+    assert all(it["values"] == values for it in found)
 
     showing = client.ask("/questions/takes")
     takes = [(take["scene"], take["take"]) for take in showing["takes"]]
     assert takes == [(scene, take) for scene in scenes for take in range(1, TAKES)]
-    assert showing["disagreements"] == jumps
+    assert showing["disagreements"] == found
 
     longest_filter = " or ".join(f'prop contains "{n:0100}"' for n in range(450)) + " or take = 1"
     page = client.ask("/search", filter=longest_filter, sort="-scene", limit=500)
