@@ -176,7 +176,7 @@ The database refuses these writes, whichever program sends them:
 - The same for a cut list, whose whole replies are compared with a model too (src/cut_model.tests). Refusing a list for its length or for a bad shot is only tested as well (src/cut.tests).
 - Search. Its filters, orders and pages are compared with that model too (src/search_model.tests).
 - That a crew member's whole reply to a search or a question, including its cursor or its refusal, is the same whatever the uncircled takes' notes say (src/uncircled.tests). How long a reply takes isn't compared.
-- That each kind of question is answered on a film of 399,000 notes, in 1 GB (test/long_film.py). slow/longest_names.sh does the same with the longest names, in 5 GB. The gate doesn't run that one, so give it `PROGRAM`, `PORT` and an empty `DATABASE_URL` by hand.
+- That each kind of question is answered on a film of 399,000 notes, in 1 GB (test/largest_film.py). slow/longest_names.sh does the same with the longest names, in 5 GB. The gate doesn't run that one, so give it `PROGRAM`, `PORT` and an empty `DATABASE_URL` by hand.
 - That an answer is about one moment, even while the log is changing.
 - Reading a scene label in another spelling, such as 012a.
 - Saving and matching a name in one spelling, whatever its case, spacing, invisible characters or style of quote or dash (src/name.tests, src/spelling.tests). The same for notes from older builds, and that such a build doesn't start (src/database.tests).

@@ -1,20 +1,22 @@
 #!/usr/bin/env python3
-"""Asks the built server about a film of 399,000 circled notes, which is just under its limit.
+"""Asks the built server about the largest film that it's meant for, in the memory that we state.
 
-The notes are loaded with psql, since logging them one by one would take minutes. Arguments,
-if any, are the server's memory, a length to pad each name to, and the share of notes that are odd.
+That's 399,000 circled notes, which are loaded with psql, since logging them one by one would take
+minutes. largest_requests.py logs a smaller film through the routes, and tries the limits on
+requests.
+
+Arguments, if any, are the server's memory, a length to pad each name to, and the share of notes
+that are odd.
 """
 import gc
-import http.client
-import json
 import os
 import subprocess
 import sys
-import time
+
+from harness import Client, sign_in, start_server
 
 # README.md says that this much memory is enough.
 MEMORY, NAME_LENGTH, ODD_SHARE = sys.argv[1:] or ("1G", 0, 0.05)
-PASSWORD = "a long password"
 LABELS = [f"{number}{setup}" for number in range(1, 400) for setup in ["", "A", "B", "C", "D"]]
 
 # Each take has 4 props and 6 costumes on each of 5 stretches.
@@ -43,61 +45,28 @@ analyze take, note
 """
 
 
-def start():
-    env = dict(os.environ, ADMIN_NAME="admin", ADMIN_PASSWORD=PASSWORD, STET_MEMORY=MEMORY)
-    with open("server.log", "a") as log:
-        server = subprocess.Popen([os.environ["PROGRAM"]], env=env, stdout=log, stderr=log)
-    for _ in range(600):
-        try:
-            call(None, "GET", "/healthz")
-            return server
-        except (OSError, AssertionError):
-            time.sleep(0.1)
-    server.kill()
-    sys.exit("the server didn't start")
-
-
-def call(token, method, path, body=None):
-    connection = http.client.HTTPConnection("127.0.0.1", int(os.environ["PORT"]))
-    headers = {"content-type": "application/json"}
-    if token:
-        headers["authorization"] = f"Bearer {token}"
-    connection.request(method, path, None if body is None else json.dumps(body), headers)
-    reply = connection.getresponse()
-    text = reply.read()
-    assert reply.status == 200, (path, str(body)[:70], reply.status, text)
-    return json.loads(text) if text.startswith(b"{") else None
-
-
-def ask(token, path, **body):
-    began = time.monotonic()
-    answer = call(token, "POST", path, body)
-    print(f"{time.monotonic() - began:6.2f} s  {path} {str(body)[:70]}", flush=True)
-    return answer
-
-
-def check_whole_film(token):
+def check_whole_film(client):
     each_label = []
     for scene in LABELS:
-        answer = call(token, "POST", "/questions/disagreements", {"scene": scene})
+        answer = client.call("POST", "/questions/disagreements", {"scene": scene})
         each_label += answer["disagreements"]
     assert len(each_label) > len(LABELS)
-    whole = ask(token, "/questions/disagreements")
+    whole = client.ask("/questions/disagreements")
     assert whole["disagreements"] == each_label and whole["has_notes"]
 
-    showing = ask(token, "/questions/takes")
+    showing = client.ask("/questions/takes")
     takes = [(take["scene"], take["take"], len(take["notes"])) for take in showing["takes"]]
     assert takes == [(scene, take, 50) for scene in LABELS for take in range(1, 5)]
     assert showing["disagreements"] == each_label
 
-    nobody = ask(token, "/questions/takes", character="nobody")
+    nobody = client.ask("/questions/takes", character="nobody")
     assert nobody["takes"] == [] and nobody["disagreements"] == []
 
     notes = [note for take in showing["takes"] for note in take["notes"]]
-    check_narrower(token, notes, each_label)
+    check_narrower(client, notes, each_label)
 
 
-def check_narrower(token, notes, disagreements):
+def check_narrower(client, notes, disagreements):
     """Narrows each question by each field in turn. It should get that part of the whole answer."""
     sample = next(note for note in notes if note["kind"] == "costume")
     for field in ["scene", "kind", "character", "item", "value"]:
@@ -107,40 +76,40 @@ def check_narrower(token, notes, disagreements):
             if field == "value"
             or any(part.get(field) == wanted for part in [it["subject"], *it["values"]])
         ]
-        showing = ask(token, "/questions/takes", **{field: wanted})
+        showing = client.ask("/questions/takes", **{field: wanted})
         shown = [note for take in showing["takes"] for note in take["notes"]]
         assert shown == [note for note in notes if note[field] == wanted]
         assert showing["disagreements"] == found
         if field != "value":
-            answer = ask(token, "/questions/disagreements", **{field: wanted})
+            answer = client.ask("/questions/disagreements", **{field: wanted})
             assert answer["disagreements"] == found
 
-    assert len(ask(token, "/questions/line", scene=LABELS[-1], line=42)["findings"]) == 10
-    page = ask(token, "/search", sort="-id", limit=500)
+    assert len(client.ask("/questions/line", scene=LABELS[-1], line=42)["findings"]) == 10
+    page = client.ask("/search", sort="-id", limit=500)
     assert page["items"] == sorted(notes, key=lambda note: -note["id"])[:500]
 
 
-def check_cut_list(token):
+def check_cut_list(client):
     # This visits every scene, and then stays in the last one.
     shots = [
         {"scene": str(min(n, 399)), "take": n % 4 + 1, "first_line": 1, "last_line": 10}
         for n in range(1, 501)
     ]
-    cuts = ask(token, "/questions/cuts", shots=shots)["cuts"]
+    cuts = client.ask("/questions/cuts", shots=shots)["cuts"]
     assert [len(cut["subjects"]) for cut in cuts] == [0] * 398 + [10] * 101
 
 
 def main():
     gc.disable()  # It would spend longer on the large answers than the server does.
-    server = start()
+    server = start_server(STET_MEMORY=MEMORY)
     try:
         subprocess.run(
             ["psql", "--no-psqlrc", "--quiet", "--set=ON_ERROR_STOP=1", os.environ["DATABASE_URL"]],
             input=FILM, text=True, stdout=subprocess.DEVNULL, check=True,
         )
-        token = call(None, "POST", "/login", {"name": "admin", "password": PASSWORD})["token"]
-        check_whole_film(token)
-        check_cut_list(token)
+        client = Client(sign_in())
+        check_whole_film(client)
+        check_cut_list(client)
     finally:
         server.kill()
 

@@ -1,54 +1,18 @@
 #!/usr/bin/env python3
-"""Runs the built server on a long film, and checks each kind of answer at that size.
+"""Sends the built server the largest requests that it accepts, about a film of ordinary size.
+
+Those are the longest filter, the longest cut list and the largest pages. The film is logged through
+the routes by four writers at once, and has to outlast a kill. Its notes follow a pattern, so every
+answer is known beforehand. largest_film.py tries the other limit, on the number of notes.
 
 Arguments, if any, are the numbers of scenes, of takes in each scene and of notes on each take.
 """
-import http.client
-import json
-import os
-import subprocess
 import sys
-import time
 from concurrent.futures import ThreadPoolExecutor
 
+from harness import Client, sign_in, start_server
+
 SCENES, TAKES, NOTES = map(int, sys.argv[1:] or (100, 10, 10))
-PASSWORD = "a long password"
-
-
-def start():
-    env = dict(os.environ, ADMIN_NAME="admin", ADMIN_PASSWORD=PASSWORD)
-    with open("server.log", "a") as log:
-        server = subprocess.Popen([os.environ["PROGRAM"]], env=env, stdout=log, stderr=log)
-    for _ in range(600):
-        try:
-            Client().call("GET", "/healthz")
-            return server
-        except (OSError, AssertionError):
-            time.sleep(0.1)
-    server.kill()
-    sys.exit("the server didn't start")
-
-
-class Client:
-    def __init__(self, token=None):
-        self.connection = http.client.HTTPConnection("127.0.0.1", int(os.environ["PORT"]))
-        self.headers = {"content-type": "application/json"}
-        if token:
-            self.headers["authorization"] = f"Bearer {token}"
-
-    def call(self, method, path, body=None):
-        sent = None if body is None else json.dumps(body).encode()
-        self.connection.request(method, path, sent, self.headers)
-        reply = self.connection.getresponse()
-        text = reply.read()
-        assert reply.status < 300, (method, path, reply.status, text)
-        return json.loads(text) if text.startswith(b"{") else None
-
-    def ask(self, path, **body):
-        began = time.monotonic()
-        answer = self.call("POST", path, body)
-        print(f"{time.monotonic() - began:6.2f} s  {path} {str(body)[:70]}")
-        return answer
 
 
 def label(index):
@@ -66,7 +30,7 @@ def shoot(token, scene):
                 "kind": "prop", "character": "Anna", "item": "glass",
                 "value": "right" if take == 1 else "left",
                 "first_line": 10 * n + 1, "last_line": 10 * n + 5,
-            })
+            }, status=201)
 
 
 def check_answers(client, scenes):
@@ -122,9 +86,9 @@ def check_cut_list(client, scenes):
 
 
 def main():
-    server = start()
+    server = start_server()
     try:
-        token = Client().call("POST", "/login", {"name": "admin", "password": PASSWORD})["token"]
+        token = sign_in()
         scenes = [label(index) for index in range(SCENES)]
         with ThreadPoolExecutor(4) as pool:
             list(pool.map(lambda scene: shoot(token, scene), reversed(scenes)))
@@ -132,7 +96,7 @@ def main():
         # The notes and the session outlast the server.
         server.kill()
         server.wait()
-        server = start()
+        server = start_server()
         check_answers(Client(token), scenes)
         check_cut_list(Client(token), scenes)
 
