@@ -1,10 +1,14 @@
 # Printed Take Lookup
 
-An HTTP service on Postgres for a film's continuity notes. The script supervisor logs props, costumes and eyelines for each take. Crew sign in and ask about them, and get answers from circled takes only, with every place where those takes disagree. Editors can send a cut list, and learn which cuts jump and which takes would mend them.
+This is an HTTP service for one film's continuity. The script supervisor logs the props, costumes and eyelines of each take. The crew ask questions, such as which hand held the glass at line 42, and are told every place where the takes disagree. Editors can send a cut list, and learn which cuts will jump and which takes would mend them.
+
+A *take* is one recorded attempt at a scene. The good ones are *circled*, or printed, and only those go to the editors, so only those count in an answer. A scene is shot from several camera positions, called *setups*, whose labels share its number, as 12, 12A and 12B do.
 
 ## Running it
-Build it with `stet build`, and give it a Postgres database in UTF-8, version 14 or later. It makes its own tables and its first admin, and listens on 127.0.0.1:8080 unless `HOST` or `PORT` is set.
+You need a Postgres database in UTF-8, version 14 or later. The server makes its own tables and its first admin, and listens on 127.0.0.1:8080 unless `HOST` or `PORT` is set.
 
+    stet build
+    createdb --encoding=UTF8 --template=template0 continuity
     export DATABASE_URL=postgres://localhost/continuity
     ADMIN_NAME=admin ADMIN_PASSWORD='a long password' tmp/main
 
@@ -20,10 +24,6 @@ Then, in another shell, log two takes and ask which hand held the glass:
       '{"kind":"prop","character":"Anna","item":"glass","value":"left","first_line":38,"last_line":45}'
     call POST /scenes/12A/takes/2/notes \
       '{"kind":"prop","character":"Anna","item":"glass","value":"right","first_line":42,"last_line":50}'
-
-    call POST /questions/takes '{"item":"glass","value":"left"}'
-    call POST /questions/disagreements '{}'
-    call POST /search '{"filter":"scene >= \"12A\" and prop = \"glass\"","sort":"character,-take"}'
     call POST /questions/line '{"scene":"12A","line":42,"item":"glass"}'
 
 The last answer is:
@@ -33,22 +33,6 @@ The last answer is:
       "first_line":42,"last_line":42,"takes_disagree":true,"values":[
         {"character":"anna","value":"left","takes":[1]},
         {"character":"anna","value":"right","takes":[2]}]}]}
-
-## Upgrading
-1. Back up the database.
-2. Stop every copy of the older build.
-3. Start the new one. It gives the saved notes today's spelling before it serves, and they keep their ids and authors.
-
-After that, a build that spells names in an older way refuses to start, so going back to one means restoring the backup. A copy that you left running isn't stopped. The database gives its notes today's spelling, so none is left out of a comparison, but a question that it's asked about a name may miss notes.
-
-## Notes
-A note has a `kind`, a `character`, a `first_line` and a `last_line`, and these. Takes are compared on one *subject* at a time, and only within one label, except in a cut list. Two takes *disagree* at a line if both have a note on the subject there, and one has a value that the other lacks.
-
-| `kind` | `item` | `value` | Its subject |
-|-|-|-|-|
-| `prop` | The prop | `left`, `right`, `both` or `neither` | The prop, whoever holds it |
-| `costume` | The garment | Its state, such as `buttoned` | That character's garment |
-| `eyeline` | Left out | Where they look | That character's eyeline |
 
 ## Routes
 The roles are `crew`, `supervisor` and `admin`, and each may do all that the one before it may. Fields in brackets are optional.
@@ -75,16 +59,50 @@ The roles are `crew`, `supervisor` and `admin`, and each may do all that the one
 | Admin | `PATCH /crew/:id` | [role, is_disabled] | Changes a member |
 | Admin | `PUT /crew/:id/password` | password | Replaces a forgotten password |
 
-An empty list of disagreements is only an all-clear if `has_notes` is true. That says that some note on a circled take matches every field that you asked. If it's false, there was nothing to compare, so check the spelling and the scene.
+An empty list of disagreements is only an all-clear if `has_notes` is true, which means that a circled note matches every field that you asked. If it's false, check the spelling and the scene.
 
-Lists of takes, notes and queries come in pages: pass `limit`, and a page's `next` as `after`. An answer to a question is never cut short.
+An answer to a question always comes whole. Takes, notes and searches come in pages of up to 500, and queries in pages of up to 100. Pass `limit`, and a page's `next` as `after`.
+
+**Every admin who is added by `ADMIN_NAME` is permanent,** and starting the server with a new name there adds another. Only they can demote, disable or reset the password of an admin who was added by `POST /crew`. Nobody can do that to them, not even another such admin. If one leaves, or loses their password, it takes a change in the database.
+
+## Notes
+A note has a `kind`, a `character`, a `first_line`, a `last_line` and the fields below. Takes are compared on one *subject* at a time, and only within one label, except in a cut list.
+
+| `kind` | `item` | `value` | Its subject |
+|-|-|-|-|
+| `prop` | The prop | `left`, `right`, `both` or `neither` | The prop, whoever holds it |
+| `costume` | The garment | Its state, such as `buttoned` | That character's garment |
+| `eyeline` | Left out | Where they look | That character's eyeline |
+
+Two takes *disagree* at a line if both have a note on the subject there, and one has a value that the other lacks. That has three limits:
+- Only what's logged is compared, so a take with no note there disagrees with nothing.
+- Notes have no order within a line. If the glass goes from left to right during a line in one take, and from right to left in another, both have both values, and they're said to agree. A cut on that line has both values on that side too.
+- One name means one prop in a scene and all of its setups. Takes that give it to different people disagree, so two glasses need two names.
+
+### Labels and names
+A label is a number up to 999,999 and up to 8 letters from A to Z, so A12 is refused. Case and leading zeros don't count. The letters sort as in a dictionary, so 12AA comes between 12A and 12B, and not after 12Z. Lines and takes are numbered from 1 to 999,999.
+
+A character, an item or a value is saved in lower case, with single spaces and nothing invisible. Every style of quotation mark becomes `'` or `"`, and any run of dashes one hyphen, so `«Hero» glass` is `"hero" glass`. What's saved must have 1 to 200 characters. Any other visible difference makes another name:
+- Single and double marks stay different, since they also mean feet and inches.
+- A space beside a mark counts, so `glass - tall` isn't `glass-tall`.
+- Accents count, and so do full-width letters, a Cyrillic letter that looks like a Latin one, and Turkish capitals (IŞIK and Işık).
+- Different words are different values, so "open" disagrees with "unbuttoned".
+
+Names sort by their bytes, so Émile comes after Zoe.
+
+## Searching
+This finds the circled notes about the glass, from scene 12A on:
+
+    call POST /search '{"filter":"scene >= \"12A\" and prop = \"glass\"","sort":"character,-take"}'
 
 A `filter` compares `scene`, `take`, `kind`, `character`, `item`, `prop`, `value`, `first_line`, `last_line`, `author` or `id` by `=`, `!=`, `<`, `<=`, `>`, `>=`, `in (…)`, `contains`, `starts_with` or `like`, joined by `and`, `or` and `not`. `prop` is a prop note's item, and null for other notes. A `sort` lists the same fields, with `-` for descending. A page's `next` gets 400 with a sort that's a different order.
 
-## Cut lists
-`shots` is 2 to 500 of `{scene, take, first_line, last_line}`, in screen order. They may skip lines, go back or reuse a take. If a shot's lines are backward, or its take doesn't exist or isn't circled, the list gets 400, with an error such as `shot 2 isn't circled`. That names the first such shot, counting from 1.
+A search only sees circled takes. Crew can't read other takes' notes, but can estimate how many there are from the gaps in notes' ids.
 
-With the two takes above:
+## Cut lists
+`shots` lists 2 to 500 shots in screen order, in a body of up to 1 MiB. They may skip lines, go back or reuse a take. If a shot's lines are backward, or its take doesn't exist or isn't circled, the list gets 400, with an error such as `shot 2 isn't circled`. That names the first such shot, counting from 1.
+
+With the two takes from "Running it", send:
 
     call POST /questions/cuts '{"shots":[
       {"scene":"12A","take":1,"first_line":38,"last_line":42},
@@ -99,7 +117,7 @@ The answer has a cut for each two neighboring shots:
         "before":[{"character":"anna","value":"left"}],"after":[{"character":"anna","value":"right"}]}],
       "instead":[{"scene":"12A","take":1}],"instead_earlier":[]}]}
 
-Labels with the same number, such as 12, 12A and 12B, are *setups* of one scene. A cut between different numbers has the verdict `new_scene`, and all of its lists are empty. Otherwise `subjects` has each subject with a note at `from` or at `to`, with all of its values there, and the first `result` that fits:
+A cut between labels with different numbers has the verdict `new_scene`, and all of its lists are empty. Otherwise `subjects` has each subject with a note at `from` or at `to`, with all of its values there, and the first `result` that fits:
 
 | `result` | When |
 |-|-|
@@ -108,76 +126,63 @@ Labels with the same number, such as 12, 12A and 12B, are *setups* of one scene.
 | `changes` | The change is part of the action: the `to` line is right after the `from` line, at least one of the two takes has notes on it at both lines, and they disagree about it at neither |
 | `jumps` | Anything else |
 
-The verdict is `jumps` if any subject jumps. Otherwise it's `unsure` if any is unlogged or there are none, and otherwise `clean`.
+The verdict is `jumps` if any subject jumps. Otherwise it's `unsure` if any is unlogged or there are none, and otherwise `clean`. A `clean` cut says nothing about what neither side has a note on.
 
-If a cut jumps, `instead` lists each circled take, in any setup of the scene, that could replace the later shot on the same lines. They're in order of label and then number, and the earlier shot's own take may be one. Such a take meets all of these:
-- It has a note, on anything, at that shot's last line.
+If a cut jumps, `instead` offers the takes that could replace the later shot on the same lines, and `instead_earlier` those that could replace the earlier one. Otherwise both are empty. Each lists, by label and then number, every circled take in any setup of the scene that meets all of these, even if it's the other shot's own take:
+- It has a note, on anything, at the shot's far end from the cut. That's the later shot's last line, or the earlier shot's first. Above, take 2 has none at line 38.
 - With it, this cut doesn't jump, and no subject that jumped is unlogged.
-- With it, the cut to the next shot, if there is one, doesn't jump.
+- With it, the cut at the shot's far end, if there is one, doesn't jump.
 
-Often the earlier shot is the odd one out, so `instead_earlier` lists the circled takes that could replace that one on the same lines. They're in the same order, and the later shot's own take may be one. Such a take meets all of these:
-- It has a note, on anything, at that shot's first line. Above, take 2 has none at line 38.
-- With it, this cut doesn't jump, and no subject that jumped is unlogged.
-- With it, the cut from the previous shot, if there is one, doesn't jump.
+An offered take may leave a cut `unsure`. Each cut is judged against the list as it was sent, so takes that are offered for neighboring shots may jump against each other. Pick one take, and then send the list again.
 
-Both lists are always there, and are empty unless the cut jumps. Each cut is judged against the list as it was sent, so pick a take from one list or the other, and then send the cut list again.
+## Upgrading
+1. Back up the database.
+2. Stop every copy of the older build.
+3. Start the new one. It gives the saved notes today's spelling before it serves, and they keep their ids and authors.
 
-## Limits
-- **Every admin who is added by `ADMIN_NAME` is permanent.** Starting the server with a new name there adds another, with the first admin's powers: they can demote or disable any admin who was added by `POST /crew`, or replace their password. Nobody else can do that to them, not even the first admin. If they leave, or their password is lost, it takes a change in the database.
-- **Notes have no order within a line.** If the glass goes from left to right during a line in one take, and from right to left in another, both have both values there, and they're said to agree. A cut on such a line has both values on that side too.
-- **Only what's logged is compared.** A take with no note on a subject at a line disagrees with nothing there. A `clean` cut says nothing about what neither side has a note on, and an offered take may leave a cut `unsure`.
-- **One name means one prop in a scene and all of its setups.** Takes that give it to different people disagree, so two glasses need two names.
-- **Single and double marks stay different,** since they also mean feet and inches. Every style of quotation mark is saved as `'` or `"`, and any run of dashes as one hyphen. So `«hero» glass` is `"hero" glass`, but `'hero' glass` is another prop.
-- **A space beside a mark still counts.** `« hero » glass` isn't `«hero» glass`, and `glass - tall` isn't `glass-tall`.
-- **Some other spellings make different names,** whose takes aren't compared: full-width letters, a Cyrillic letter that looks like a Latin one, and Turkish capitals (IŞIK and Işık). Names sort by their bytes, so Émile comes after Zoe.
-- **Suffixes sort as in a dictionary,** so 12AA comes between 12A and 12B, and not after 12Z.
-- **A search only sees circled takes.** A supervisor reads another take's notes from the take itself. Crew can't read those, but can estimate how many there are from the gaps in notes' ids.
-- **A film may have up to 400,000 circled notes, on a server with 1 GB of memory.** That's with ordinary names, and one question about the whole film at a time. Such a question holds all of the film's notes, however short its answer is, and takes up to 600 MB and about 3 seconds. So add 700 MB for each other one that may be asked at once, or some will get 500. If every name has 200 letters, one takes up to 3.5 GB and 15 seconds, and the server needs 5 GB. Its memory is `STET_MEMORY`, as in `STET_MEMORY=2G`, or else all of its container's or machine's, and Postgres needs its own.
-- **The true limit is on what one question needs, and not on the count.** It gets 500 if it needs over 4 GiB, or over three quarters of the server's memory, and it fails if it takes over 30 seconds. Under 400,000 notes, that can happen with the longest names in an alphabet that takes more bytes, or with thousands of different values for one subject at once. Ask about a scene or an item instead.
-- **A cut list takes longer the more takes there are to try.** 500 shots across a film of 399,000 notes take under 2 seconds. With every cut jumping in one scene of 300 circled takes, each with 200 subjects at once, they take about 20 seconds, and a list that takes over 30 fails with 503. The request's body may be up to 1 MiB.
+After that, a build that spells names in an older way refuses to start, so going back to one means restoring the backup. A copy that you left running isn't stopped. The database respells the notes that it logs, but its own answers about a name may miss notes.
+
+## Memory and time
+A film may have up to 400,000 circled notes. A question about the whole film holds all of them, however short its answer is.
+
+| With | One such question takes up to | The server needs |
+|-|-|-|
+| Ordinary names | 600 MB and about 3 seconds | 1 GB, and 700 MB for each other one that's asked at once |
+| Names of 200 letters | 3.5 GB and 15 seconds | 5 GB, for one at a time |
+
+With less, some questions get 500. The server's memory is `STET_MEMORY`, as in `STET_MEMORY=2G`, or else all of its container's or machine's. Postgres needs its own.
+
+The true limit is on what one question needs. It gets 500 if it needs over 4 GiB, or over three quarters of the server's memory, and it fails if it takes over 30 seconds. Under 400,000 notes, that can happen with the longest names in an alphabet that takes more bytes, or with thousands of values for one subject at once. Ask about a scene or an item instead.
+
+A list of 500 shots across such a film takes under 2 seconds. If every cut jumps, in one scene of 300 circled takes that each have 200 subjects at once, it takes about 20 seconds. A list that takes over 30 gets 503.
 
 ## What's proved
-The proofs about answers start from the notes that were read from the database, and stop before the answer is written as JSON. So they leave out these:
-- Reading your question, and fetching its notes, are only tested. That includes keeping to the scene that you asked about, and knowing which takes are circled.
-- Two names are the same only if they were saved in the same spelling, and spelling is only tested. Takes that spell a prop in two ways aren't compared.
-- Search is only tested, including that it never shows an uncircled take.
-- A large question may fail, and get no answer.
+The proofs about answers start from the notes that were read from the database, and stop before the answer is written as JSON. They don't say that a large question gets an answer.
 
-For questions about a line, about disagreements and about which takes show it:
-- A note on lines a to b covers line n exactly when a ≤ n ≤ b.
-- Each value and take in an answer comes from a note on a circled take that covers those lines. Uncircled takes' notes change nothing in the answer, not even its order.
-- An answer about a line has just the subjects that you asked about and that have a circled note there. Each has all of its values with all of their takes, and says whether the takes disagree. Nothing is repeated.
-- Every line on which circled takes disagree about what you asked is reported, in a stretch of lines. The takes really disagree about it on each line of that stretch, which gives all of the values and takes, once each.
-- A subject's stretches are in the order of their lines and never overlap. Two that touch never have the same list of values and takes.
-- `has_notes` is true exactly when a note on a circled take matches the kind, character and item that you asked about. It's never false beside a disagreement.
-- "Which takes show it" lists exactly the matching notes on circled takes, each under its own take. It repeats no take or note.
+For every answer, notes that are marked as uncircled change nothing, not even its order. A note on lines a to b covers line n exactly when a ≤ n ≤ b.
+
+For questions:
+- Each value and take in an answer comes from a circled note that covers those lines.
+- An answer about a line has just the subjects that you asked about and that have a circled note there. Each has all of its values with all of their takes, once each, and says whether the takes disagree.
+- Every line on which circled takes disagree about what you asked is reported, in a stretch of lines. They really disagree on each line of that stretch, which gives all of the values and takes, once each.
+- A subject's stretches are in order and never overlap, and two that touch never have the same list of values and takes.
+- `has_notes` is true exactly when a circled note matches the kind, character and item that you asked about. It's never false beside a disagreement.
+- "Which takes show it" lists exactly the matching circled notes, each under its own take, and repeats none.
 
 For a cut list:
 - There's one cut for each two neighboring shots, in order.
-- A cut within a scene has just the subjects with a circled note on either side, each with all of its values. Nothing is repeated.
-- Results and verdicts follow the rules under "Cut lists", so a cut is never `clean` if a subject jumps or is unlogged.
-- `instead` and `instead_earlier` have exactly the takes that meet their conditions there, once each, and are empty unless the cut jumps.
-- If you swap in one offered take and change nothing else, neither cut beside it has the verdict `jumps`. Either may be `unsure`, and so could still jump on screen.
-- An offered take is circled, and uncircled takes' notes change nothing in the answer.
+- Its subjects, values, results, verdict and offers are exactly those that "Cut lists" describes, once each. Their order is only tested.
+- If you swap in one offered take and change nothing else, that take is circled, and neither cut beside it has the verdict `jumps`.
 
-For the rest of the service:
-- Scene labels compare by number and then suffix. Of any two different labels, just one comes first, and the order never goes in a circle. The keys that the database sorts by have that same order. That replies list their scenes in this order is only tested.
-- A saved scene label reads back as the same label.
-- Every route but `POST /login` and `GET /healthz` requires a signed-in caller. The server library is trusted to enforce that. Which role may use a route is only tested.
-
-## What's checked at run time
-The database refuses these writes, whichever program sends them:
-- A take whose label and sort key name different scenes, or whose label isn't in its one standard spelling.
-- A note whose first line is after its last, and a note or a query that has no member.
-- A new note with a wholly invisible name. In other names, it makes quotes and dashes plain and drops invisible characters.
+For the rest:
+- Labels compare by number and then suffix. Of two different labels just one comes first, and the order never goes in a circle. The keys that the database sorts by have the same order, and a saved label reads back as itself.
+- Every route but `POST /login` and `GET /healthz` requires a signed-in caller. The server library is trusted to enforce that.
 
 ## What's only tested
-- Reading the right notes from the database, writing answers as JSON, and the order of subjects, values and takes. Whole replies are compared with a plain model of three scenes, as notes are logged and deleted and circles change, and with each way to narrow a question (src/model.tests).
-- The same for a cut list, whose whole replies are compared with a model too (src/cut_model.tests). Refusing a list for its length or for a bad shot is only tested as well (src/cut.tests).
-- Search. Its filters, orders and pages are compared with that model too (src/search_model.tests).
-- That a crew member's whole reply to a search or a question, including its cursor or its refusal, is the same whatever the uncircled takes' notes say (src/uncircled.tests). How long a reply takes isn't compared.
-- That each kind of question is answered on a film of 399,000 notes, in 1 GB (test/largest_film.py). slow/longest_names.sh does the same with the longest names, in 5 GB. The gate doesn't run that one, so give it `PROGRAM`, `PORT` and an empty `DATABASE_URL` by hand.
-- That an answer is about one moment, even while the log is changing.
-- Reading a scene label in another spelling, such as 012a.
-- Saving and matching a name in one spelling, whatever its case, spacing, invisible characters or style of quote or dash (src/name.tests, src/spelling.tests). The same for notes from older builds, and that such a build doesn't start (src/database.tests).
-- Sign-in, roles, that each note and query carries the right member, and that a query which can't be saved isn't answered.
+- Reading a question, fetching its notes, ordering the answer and writing it as JSON are only tested. That includes keeping to the scene, knowing which takes are circled and refusing a bad cut list. Whole replies are compared with plain models as the log changes (src/model.tests, src/cut_model.tests).
+- Search is only tested, against such a model (src/search_model.tests). Tests also show that a crew member's whole reply is the same whatever uncircled takes' notes say, though they don't compare how long it takes (src/uncircled.tests).
+- The spelling of names and labels is only tested (src/name.tests, src/spelling.tests, src/scene.tests), and so is upgrading (src/upgrade.tests).
+- Tests cover sign-in, roles, the member on each note and query, that an unsaved query isn't answered, and that an answer is about one moment while the log changes.
+- The scripts in test/ send the largest requests, and ask about 399,000 notes in 1 GB. slow/longest_names.sh does that with the longest names, in 5 GB. The gate doesn't run it, so give it `PROGRAM`, `PORT` and an empty database's `DATABASE_URL` by hand.
+
+The database also checks each write, whichever program sends it. It refuses a take whose label isn't the standard spelling of its sort key's scene, a note whose lines are backward, a new note with a wholly invisible name, and a note or a query with no member.
