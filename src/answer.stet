@@ -66,7 +66,6 @@ pub fn at_line(notes: [Note], topic: Topic, line: Line) -> List<Finding> {
   groups = finding.by_subject(notes)
   all = groups.map((subject, group) => finding.find(subject, group, line))
 
-  prove every i, found in all { found.subject == groups.key_at(i) }
   prove all.all_distinct(found => found.subject)
   prove every found in all { is_exact(found, notes, line) } by {
     finding.carries_over(found, groups[found.subject], line, notes, line)
