@@ -159,7 +159,7 @@ A list of 500 shots across such a film takes under 2 seconds. If every cut jumps
 ## What's proved
 The proofs about answers start from the notes that were read from the database, and stop before the answer is written as JSON. They don't say that a large question gets an answer.
 
-For every answer, notes that are marked as uncircled change nothing, not even its order. A note on lines a to b covers line n exactly when a ≤ n ≤ b.
+In a question or a cut list, notes that are marked as uncircled change nothing in the answer, not even its order. A note on lines a to b covers line n exactly when a ≤ n ≤ b.
 
 For questions:
 - Each value and take in an answer comes from a circled note that covers those lines.
